@@ -1,0 +1,22 @@
+expect Tally {}.rate().percent() == "50.0%"
+expect Tally { equivalent: 1 }.rate().percent() == "66.7%"
+expect Tally { equivalent: 1, killable: 7 }.rate().percent() == "20.0%"
+expect Tally { killable: 14 }.rate().percent() == "6.3%"
+
+// From 1/2, either verdict moves the rate by 1/6.
+expect Tally {}.expected_change() == Fraction { numerator: 2, denominator: 12 }
+
+test "a disputed operator can come before one with fewer verdicts that all agree" {
+  disputed = Tally { equivalent: 3, killable: 3 }
+  expect disputed.expected_change().exceeds(Tally { killable: 4 }.expected_change())
+}
+
+test "opposite tallies tie" (equivalent: u16, killable: u16) {
+  change = Tally { equivalent, killable }.expected_change()
+  expect not change.exceeds(Tally { equivalent: killable, killable: equivalent }.expected_change())
+}
+
+test "one verdict in ten million still decides the order" {
+  fewer = Tally { equivalent: 5_000_000, killable: 5_000_000 }
+  expect fewer.expected_change().exceeds(Tally { ..fewer, killable: 5_000_001 }.expected_change())
+}
