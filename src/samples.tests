@@ -1,0 +1,34 @@
+// Reports and mutants that several tests share.
+import json
+import ./report { Mutant }
+import ./source { Location, Position }
+
+// A mutant in a report that replaces the operator of "a + b" on this line.
+pub fn entry(line: Int, operator: Str, replacement: Str = "-", status: Str = "Survived") -> Text {
+  `{"id":"1","mutatorName":`
+    + json.quote(operator)
+    + `,"replacement":`
+    + json.quote(replacement)
+    + `,"status":"`
+    + status
+    + `","location":{"start":{"line":`
+    + "{line}"
+    + `,"column":3},"end":{"line":`
+    + "{line}"
+    + `,"column":4}}}`
+}
+
+// A report on a.js, whose lines are all "a + b".
+pub fn report_of(entries: [Text], lines: Int = 3) -> Text {
+  `{"schemaVersion":"1","files":{"a.js":{"language":"javascript","source":`
+    + json.quote("a + b\n".repeat(lines))
+    + `,"mutants":[`
+    + entries.join(",")
+    + "]}}}"
+}
+
+// What `entry` reads as.
+pub fn mutant(line: Int, operator: Str, replacement: Str = "-") -> Mutant {
+  location = Location { start: Position { line, column: 3 }, end: Position { line, column: 4 } }
+  Mutant { file: "a.js", location, operator, original: "+", replacement }
+}

@@ -1,0 +1,47 @@
+// Finds the text that a report's lines and columns point to.
+
+// Both count from 1. A column counts UTF-16 code units, as the tools that write reports do.
+pub data Position { line: Int, column: Int }
+pub Position is Ordered
+
+// The start is inside the location, and the end is just past it.
+pub data Location { start: Position, end: Position }
+pub Location is Ordered
+
+pub type Source { pub readonly lines: List<Text> }
+
+// The whole lines that a location touches, cut at its start and its end.
+pub data Excerpt { before: Text, inside: Text, after: Text }
+
+pub fn Source.new(text: Str) -> Source {
+  Source { lines: with_line_feeds(text).split('\n').map(line => copy line) }
+}
+
+// Turns all that JavaScript and C# count as a line's end into LF.
+pub fn with_line_feeds(text: Str) -> Text {
+  text.replace("\r\n", "\n").replace("\r", "\n").replace("\u{2028}", "\n").replace("\u{2029}", "\n")
+}
+
+// Returns none if the location is backward, or isn't in the source.
+pub fn Source.excerpt(self, location: Location) -> Excerpt? {
+  Location { start, end } = location
+  if end < start or start.line < 1 or end.line > @lines.size { return none }
+
+  (first, last) = (@lines[start.line - 1], @lines[end.line - 1])
+  before = first[..try byte_offset(first, start.column)]
+  after = last[try byte_offset(last, end.column)..]
+  whole = @lines[start.line - 1..end.line].join("\n")
+  Excerpt { before, inside: whole[before.size..whole.size - after.size], after }
+}
+
+// Returns none if the column is outside the line, or in the middle of a character.
+fn byte_offset(line: Str, column: Int) -> Int? {
+  var offset = 0, reached = 1
+  for char in line.chars {
+    if reached >= column { break }
+    offset += char.utf8_size()
+    reached += if Int(char) > 0xFFFF { 2 } else { 1 }
+  }
+
+  if reached == column { offset } else { none }
+}

@@ -1,0 +1,28 @@
+fn cut(text: Str, start: (Int, Int), end: (Int, Int)) -> Text? {
+  excerpt = try Source(text).excerpt(Location {
+    start: Position { line: start.0, column: start.1 },
+    end: Position { line: end.0, column: end.1 },
+  })
+
+  "{excerpt.before}[{excerpt.inside}]{excerpt.after}"
+}
+
+expect cut("a\nx = a + b;\nc", (2, 5), (2, 10)) == "x = [a + b];"
+expect cut("f() \{\r\n  g()\r\n};", (1, 5), (3, 2)) == "f() [\{\n  g()\n}];"
+expect cut("a\rb\u{2028}c\u{2029}d", (4, 1), (4, 2)) == "[d]"
+expect cut("é😀 + b", (1, 5), (1, 6)) == "é😀 [+] b"
+expect cut("", (1, 1), (1, 1)) == "[]"
+
+test "a location that isn't in the source is refused" {
+  expect cut("ab", (0, 1), (1, 2)) is none
+  expect cut("ab", (1, 0), (1, 2)) is none
+  expect cut("ab", (1, 1), (1, 4)) is none
+  expect cut("ab", (1, 1), (2, 1)) is none
+  expect cut("ab", (1, 2), (1, 1)) is none
+  expect cut("😀", (1, 2), (1, 3)) is none
+}
+
+test "an excerpt is a piece of the source, whatever the location" (text: Text, location: Location) {
+  excerpt = Source(text).excerpt(location) else return
+  expect with_line_feeds(text).contains(excerpt.before + excerpt.inside + excerpt.after)
+}
