@@ -19,7 +19,8 @@ pub fn Tally.rate(self) -> Fraction {
 
 // With e equivalent and k killable out of n, this is 2(e + 1)(k + 1) / ((n + 2)²(n + 3)).
 pub fn Tally.expected_change(self) -> Fraction {
-  claim is_expected_change(self, result)
+  claim result.numerator == change_numerator(self)
+    and result.denominator == change_denominator(self)
 
   // Every verdict teaches something.
   claim result.numerator > 0
@@ -32,22 +33,52 @@ pub fn Tally.expected_change(self) -> Fraction {
 }
 
 // The definition: how far each verdict would move the rate, times the chance of that verdict.
-spec fn is_expected_change(tally: Tally, change: Fraction) -> Bool {
+spec fn change_numerator(tally: Tally) -> Int {
   // The rate is top / bottom now. It becomes (top + 1) / (bottom + 1) after "equivalent", and
-  // top / (bottom + 1) after "killable". Both distances are over bottom * (bottom + 1).
+  // top / (bottom + 1) after "killable". Both distances are over bottom * (bottom + 1), and both
+  // chances are over bottom.
   top = tally.equivalent + 1
   bottom = tally.equivalent + tally.killable + 2
   rise = ((top + 1) * bottom - top * (bottom + 1)).abs()
   fall = (top * bottom - top * (bottom + 1)).abs()
-
-  change.numerator == top * rise + (bottom - top) * fall
-    and change.denominator == bottom * bottom * (bottom + 1)
+  top * rise + (bottom - top) * fall
 }
 
-pub fn Fraction.exceeds(self, other: Fraction) -> Bool {
-  claim result == (@numerator * other.denominator > other.numerator * @denominator)
+spec fn change_denominator(tally: Tally) -> Int {
+  claim result > 0
 
-  @numerator * other.denominator > other.numerator * @denominator
+  bottom = tally.equivalent + tally.killable + 2
+  bottom * bottom * (bottom + 1)
+}
+
+pub spec fn has_larger_change(a: Tally, b: Tally) -> Bool {
+  opaque
+  change_numerator(a) * change_denominator(b) > change_numerator(b) * change_denominator(a)
+}
+
+pub fn Tally.moves_more_than(self, other: Tally) -> Bool {
+  claim result == has_larger_change(self, other) by { unfold has_larger_change(self, other) }
+
+  (mine, theirs) = (@expected_change(), other.expected_change())
+  mine.numerator * theirs.denominator > theirs.numerator * mine.denominator
+}
+
+// What beats the best so far also beats everything that the best was no worse than.
+pub proof fn beats_the_rest(winner: Tally, best: Tally, other: Tally) {
+  claim if has_larger_change(winner, best) and not has_larger_change(other, best) {
+    has_larger_change(winner, other)
+  }
+
+  unfold has_larger_change(winner, best)
+  unfold has_larger_change(other, best)
+  unfold has_larger_change(winner, other)
+}
+
+pub proof fn never_both_larger(a: Tally, b: Tally) {
+  claim not (has_larger_change(a, b) and has_larger_change(b, a))
+
+  unfold has_larger_change(a, b)
+  unfold has_larger_change(b, a)
 }
 
 // Rounds to a tenth of a percent, with halves going up.

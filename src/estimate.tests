@@ -8,15 +8,15 @@ expect Tally {}.expected_change() == Fraction { numerator: 2, denominator: 12 }
 
 test "a disputed operator can come before one with fewer verdicts that all agree" {
   disputed = Tally { equivalent: 3, killable: 3 }
-  expect disputed.expected_change().exceeds(Tally { killable: 4 }.expected_change())
+  expect disputed.moves_more_than(Tally { killable: 4 })
 }
 
 test "opposite tallies tie" (equivalent: u16, killable: u16) {
-  change = Tally { equivalent, killable }.expected_change()
-  expect not change.exceeds(Tally { equivalent: killable, killable: equivalent }.expected_change())
+  tally = Tally { equivalent, killable }
+  expect not tally.moves_more_than(Tally { equivalent: killable, killable: equivalent })
 }
 
 test "one verdict in ten million still decides the order" {
   fewer = Tally { equivalent: 5_000_000, killable: 5_000_000 }
-  expect fewer.expected_change().exceeds(Tally { ..fewer, killable: 5_000_001 }.expected_change())
+  expect fewer.moves_more_than(Tally { ..fewer, killable: 5_000_001 })
 }
