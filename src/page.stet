@@ -1,0 +1,36 @@
+// Lays out a mutant's change and its context for the pager.
+import printf
+import ./report { Mutant }
+import ./source { Source }
+
+// Shows the changed lines as a diff, with up to `context` lines on each side.
+pub fn render(mutant: Mutant, code: Source, context: Size) -> Text {
+  excerpt = code.excerpt(mutant.location) else panic("a survivor is inside its source")
+  (first, last) = (mutant.location.start.line, mutant.location.end.line)
+
+  // The empty line after a final line feed isn't context.
+  line_count = if code.lines.last() == "" { code.lines.size - 1 } else { code.lines.size }
+  shown_end = max(last, min(last + context, line_count))
+  width = "{shown_end}".size
+
+  var page = "{printable(mutant.title())}\n\n"
+  for number in max(first - context, 1)..=last {
+    page.add(row("{number}", width, if number < first { " " } else { "-" }, code.lines[number - 1]))
+  }
+
+  mutated = excerpt.before + mutant.replacement + excerpt.after
+  for line in mutated.split('\n') { page.add(row("", width, "+", line)) }
+  for number in last + 1..=shown_end {
+    page.add(row("{number}", width, " ", code.lines[number - 1]))
+  }
+
+  page
+}
+
+fn row(number: Str, width: Int, mark: Str, line: Str) -> Text {
+  text = "{number.pad_start(width)} {mark} {printable(line)}"
+  "{if line.is_empty() { text.trim_end() } else { text }}\n"
+}
+
+// A report's text mustn't be able to send commands to the terminal, or hide part of a change.
+pub fn printable(line: Str) -> Text { printf.replace_control_chars(line.replace("\t", "    ")) }
