@@ -1,7 +1,8 @@
-// survivors REPORT VERDICTS
+// survivors REPORT VERDICTS [--status] [--context LINES]
 import cli
 import io
 import system
+import ./session
 import ./store
 import ./summary
 
@@ -9,12 +10,20 @@ import ./summary
 data Options {
   report: cli.File,    // the run's JSON report, as Stryker writes it
   verdicts: cli.File,  // where verdicts are saved, and resumed from
+  status: Bool,        // print the results so far, and ask nothing
+  context: Size = 8,   // how many lines to show on each side of a change
 }
 
-Options is cli.Cli { report as "REPORT", verdicts as "VERDICTS" }
+Options is cli.Cli {
+  report as "REPORT", verdicts as "VERDICTS", context as "-C --context LINES"
+}
 
 fn run(options: Options) {
   report = store.load_report(options.report.path())
+  if not options.status {
+    session.review(report, options.verdicts.path(), options.context)
+  }
+
   ledger = store.load_ledger(options.verdicts.path())
   io.write_stdout(summary.estimates(report.survivors, ledger))
 }

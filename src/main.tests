@@ -1,6 +1,9 @@
 // These tests run the real main on a simulated machine.
-import server/scenarios { CommandResult, run_command, write_file }
-import ./ledger { Ledger }
+import server/scenarios {
+  CommandResult, becomes_true, check_all_or_nothing, read_file, run_command, start_command,
+  write_file,
+}
+import ./ledger { Ledger, Verdict }
 import ./samples { entry, mutant, report_of }
 
 // Runs a test's commands on a machine that has a report with three survivors.
@@ -15,7 +18,7 @@ test "the estimates come from the report and the saved verdicts" with scenarios 
   ledger.judge(mutant(3, "Logic"), :skip)
   with_tool(() => {
     write_file("verdicts", ledger.encode())
-    expect run_command("report verdicts") == CommandResult {
+    expect run_command("report verdicts --status") == CommandResult {
       stdout: """
         Operator  Equivalent  Killable  Skipped  Left  Estimate
         Logic              0         0        1     0     50.0%
@@ -48,6 +51,138 @@ test "a file that can't be used is named" with scenarios {
     expect_refusal("empty verdicts", "empty: invalid report: ")
     expect_refusal("report empty", "empty: invalid verdicts file: ")
     expect_refusal("report report", "report: invalid verdicts file: ")
+    expect_refusal("report nowhere/verdicts", "couldn't save: nowhere/verdicts: ")
     expect run_command("report").exit_code == 2
+  })
+}
+
+const question = "Verdict? [e]quivalent, [k]illable, [s]kip, [v]iew again, [q]uit\n"
+
+fn saved() -> Ledger { Ledger.decode(read_file("verdicts") else return Ledger()) }
+
+test "a whole review" with scenarios {
+  with_tool(() => {
+    expect run_command("report verdicts -C 0", input: "e\n Killable \nskip\n") == CommandResult {
+      stdout: "Reviewed 0 of 3 survivors.\n\n"
+        + "a.js:1:3 Math\n\n1 - a + b\n  + a - b\n\n{question}"
+        + "Saved as equivalent. Math is now at 66.7%. Reviewed 1 of 3 survivors.\n\n"
+        + "a.js:3:3 Logic\n\n3 - a + b\n  + a - b\n\n{question}"
+        + "Saved as killable. Logic is now at 33.3%. Reviewed 2 of 3 survivors.\n\n"
+        + "a.js:2:3 Math\n\n2 - a + b\n  + a - b\n\n{question}"
+        + "Saved as skip. Math is now at 66.7%. Reviewed 3 of 3 survivors.\n\n"
+        + "Operator  Equivalent  Killable  Skipped  Left  Estimate\n"
+        + "Logic              0         1        0     0     33.3%\n"
+        + "Math               1         0        1     0     66.7%\n"
+        + "Reviewed 3 of 3 survivors.\n",
+    }
+
+    expect not run_command("report verdicts", input: "k\n").stdout.contains(question)
+  })
+}
+
+test "only a verdict is saved" with scenarios {
+  with_tool(() => {
+    outcome = run_command("report verdicts", input: "\nequal\nv\nq\ne\n")
+    expect outcome.exit_code == 0 and outcome.stdout.count(question) == 4
+    expect outcome.stdout.count("a.js:1:3 Math\n") == 2
+    expect saved() == Ledger()
+  })
+}
+
+test "quitting and resuming changes nothing" (steps: [(Verdict, Bool); 7]) with scenarios {
+  with_tool(() => {
+    write_file("report", report_of(List.filled_by(8, i => entry(i + 1, "Op{i * i % 5}")), 8))
+    answers = steps.map(step => "{step.0.name}\n")
+    unbroken = run_command("report other", input: answers.join(""))
+
+    var start = 0
+    for at, (_, quits) in steps {
+      if not quits { continue }
+      before = run_command("report verdicts", input: answers[start..at].join("") + "q\n")
+      expect before.stdout.ends_with(
+        run_command("report verdicts").stdout.cut_text(question).1 else "?"
+      )
+      start = at
+    }
+
+    resumed = run_command("report verdicts", input: answers[start..].join(""))
+    expect saved().verdicts.values() == steps.map(step => step.0)
+    expect read_file("verdicts") == read_file("other")
+    expect unbroken.stdout.ends_with(resumed.stdout.cut('\n').1 else "?")
+  })
+}
+
+test "a verdict follows its change into a new report, and no other" with scenarios {
+  with_tool(() => {
+    _ = run_command("report verdicts", input: "e\n")
+
+    // Every sample entry has the same id.
+    write_file("report", report_of([entry(1, "Math", "*"), entry(1, "Math")]))
+    expect run_command("report verdicts", input: "k\n").stdout.contains("+ a * b")
+
+    write_file("report", report_of([entry(1, "Math")]).replace("a + b", "a / b"))
+    expect run_command("report verdicts --status").stdout.contains("Reviewed 0 of 1 survivor.")
+    _ = run_command("report verdicts", input: "s\n")
+    expect saved().verdicts.values() == [:equivalent, :killable, :skip]
+  })
+}
+
+test "a verdict is on the disk before the next question" with scenarios {
+  with_tool(() => {
+    session = start_command("report verdicts")
+    session.type_text("k\n")
+    expect becomes_true(1s, () => session.stdout().count(question) == 2)
+    session.signal(:kill)
+    expect saved().verdicts.get(mutant(1, "Math")) == :killable
+  })
+}
+
+test "whatever fails, a verdict is saved whole or not at all" with scenarios {
+  with_tool(() => {
+    // Just one is left, so that running the command again gives no further verdict.
+    _ = run_command("report verdicts", input: "e\nk\n")
+    check_all_or_nothing("report verdicts", input: "k\n", reads: ["report verdicts --status"])
+  })
+}
+
+test "two sessions at once lose nothing, and give no mutant two verdicts" with scenarios {
+  with_tool(() => {
+    (first, second) = (start_command("report verdicts"), start_command("report verdicts"))
+    expect becomes_true(1s, () => [first, second].all(each => each.stdout().contains(question)))
+    first.type_text("e\ne\ne\n")
+    second.type_text("k\nk\nk\n")
+    expect first.wait_for_exit(1m) == 0 and second.wait_for_exit(1m) == 0
+
+    verdicts = saved().verdicts.values()
+    expect verdicts.size == 3
+    expect first.stdout().count("Saved as") == verdicts.count(verdict => verdict == :equivalent)
+    expect second.stdout().count("Saved as") == verdicts.count(verdict => verdict == :killable)
+    expect (first.stdout() + second.stdout()).contains("Not saved: another session")
+  })
+}
+
+test "whatever fails in two sessions, a verdict that was called saved is kept" with scenarios {
+  with_tool(() => {
+    (first, second) = (start_command("report verdicts"), start_command("report verdicts"))
+    simulate(() => {
+      first.type_text("e\ne\nq\n")
+      second.type_text("k\nk\nq\n")
+      expect first.wait_for_exit(1h) is not none and second.wait_for_exit(1h) is not none
+    })
+
+    verdicts = saved().verdicts.values()
+    expect first.stdout().count("Saved as") <= verdicts.count(verdict => verdict == :equivalent)
+    expect second.stdout().count("Saved as") <= verdicts.count(verdict => verdict == :killable)
+  })
+}
+
+test "a file that's damaged during a session isn't overwritten" with scenarios {
+  with_tool(() => {
+    session = start_command("report verdicts")
+    expect becomes_true(1s, () => session.stdout().contains(question))
+    write_file("verdicts", "<<<<<<<")
+    session.type_text("e\n")
+    expect session.wait_for_exit(1s) == 1 and not session.stdout().contains("Saved")
+    expect read_file("verdicts") == "<<<<<<<"
   })
 }

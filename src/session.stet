@@ -1,0 +1,56 @@
+// The review itself: show a mutant, ask for a verdict, save it and choose the next.
+import ./ask
+import ./ledger { Ledger, Verdict }
+import ./page
+import ./report { Mutant, Report }
+import ./store
+import ./summary
+import ./triage
+
+// `ledger` is only ever set to what the file at `path` held.
+type Session { report: read Report, path: Path, context: Size, ledger: Ledger }
+
+// Returns when the reviewer quits, or no survivor is left.
+pub fn review(report: Report, path: Path, context: Size) {
+  if report.survivors.is_empty() { return }
+
+  var session = Session { report, path, context, ledger: store.resume_ledger(path) }
+  Console.print("{summary.progress(report.survivors, session.ledger)}\n")
+  while triage.next(report.survivors, session.ledger.verdicts) is some(chosen) {
+    mutant = report.survivors[chosen]
+    verdict = session.examine(mutant) else return Console.print("")
+    session.record(mutant, verdict)
+  }
+}
+
+// Returns none if the reviewer quits.
+fn Session.examine(self, mutant: Mutant) -> Verdict? {
+  @show(mutant)
+  loop {
+    match ask.next_action() {
+      :equivalent => return :equivalent
+      :killable => return :killable
+      :skip => return :skip
+      :view => @show(mutant)
+      :quit => return none
+    }
+  }
+}
+
+fn Session.show(self, mutant: Mutant) {
+  Console.print(page.render(mutant, @report.sources[mutant.file], @context))
+}
+
+fn Session.record(edit self, mutant: Mutant, verdict: Verdict) {
+  @ledger = store.save_verdict(@path, mutant, verdict)
+  kept = @ledger.verdicts[mutant]
+  outcome = if kept == verdict {
+    "Saved as {verdict.name}."
+  } else {
+    "Not saved: another session has already said {kept.name}."
+  }
+
+  rate = triage.tallies(@report.survivors, @ledger.verdicts)[mutant.operator].rate()
+  estimate = "{page.printable(mutant.operator)} is now at {rate.percent()}."
+  Console.print("{outcome} {estimate} {summary.progress(@report.survivors, @ledger)}\n")
+}
