@@ -1,6 +1,9 @@
 // Asks the reviewer what to do with the mutant that was just shown.
 import io
+import screen_io
 import system
+import terminal
+import extra/prompt
 
 pub table Action | letter: Str | label: Str {
   equivalent     | "e"         | "equivalent"
@@ -10,8 +13,31 @@ pub table Action | letter: Str | label: Str {
   quit           | "q"         | "quit"
 }
 
+// Asks by a menu on a terminal, and otherwise by plain lines. `title` names the mutant, since a
+// pager may have cleared it from the screen.
+pub fn next_action(title: Str) -> Action {
+  if not Terminal.is_terminal(:input) { return from_lines() }
+
+  from_menu(title) catch e {
+    match e {
+      terminal.NoTerminal(_) => from_lines()
+      screen_io.Interrupted(_) => :quit
+      system.FsError(reason) => fail reason
+    }
+  }
+}
+
+fn from_menu(title: Str) -> Action {
+  var menu = prompt.Menu.new("Verdict on {title}", Action.all.map(action => copy action.label))
+
+  // A verdict is final, so a stray Enter mustn't give one.
+  menu.set_cursor(Int(Action.view))
+  choice = terminal.prompt(screen => with screen_io.ScreenIo = screen { menu.select() })
+  Action.all[choice else return :quit]
+}
+
 // Asks until it gets an answer. The end of the input means quit.
-pub fn next_action() -> Action {
+fn from_lines() -> Action {
   choices = Action.all.map(action => "[{action.letter}]{action.label[1..]}").join(", ")
   loop {
     Console.print("Verdict? {choices}")

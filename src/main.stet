@@ -35,6 +35,7 @@ fn main() -> u8 {
       store.FileProblem(problem) =>
         io.report(1, "survivors: {system.unquoted_line(problem.message)}")
       io.Error(reason) => io.report(1, "survivors: {reason}")
+      system.FsError(reason) => io.report(1, "survivors: the terminal failed: {reason}")
     }
   }
 

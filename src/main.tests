@@ -1,7 +1,8 @@
 // These tests run the real main on a simulated machine.
+import exec { Script }
 import server/scenarios {
-  CommandResult, becomes_true, check_all_or_nothing, read_file, run_command, start_command,
-  write_file,
+  CommandResult, HostProcess, becomes_true, check_all_or_nothing, read_file, run_command,
+  start_command, write_file,
 }
 import ./ledger { Ledger, Verdict }
 import ./samples { entry, mutant, report_of }
@@ -184,5 +185,57 @@ test "a file that's damaged during a session isn't overwritten" with scenarios {
     session.type_text("e\n")
     expect session.wait_for_exit(1s) == 1 and not session.stdout().contains("Saved")
     expect read_file("verdicts") == "<<<<<<<"
+  })
+}
+
+fn pager(code: Int = 0) -> Script { Script { steps: [:read_to_end], code } }
+
+fn start_on_terminal() -> HostProcess {
+  session = start_command("PAGER=pager report verdicts -C 0", has_terminal: true)
+  press(session, "", "Verdict on a.js:1:3 Math")
+  session
+}
+
+// Types the keys, and waits for the text to be printed after that.
+fn press(session: HostProcess, keys: Str, expected: Str) {
+  start = session.terminal_output().size
+  session.type_text(keys)
+  expect becomes_true(1s, () => session.terminal_output()[start..].contains(expected))
+}
+
+test "on a terminal, the change is in the pager and the verdict comes from a menu" with scenarios {
+  with_tool(() => {
+    verdict = each(Verdict.all)
+    Exec.register("sh", pager())
+    session = start_on_terminal()
+    expect Exec.stdin_of(0) == "a.js:1:3 Math\n\n1 - a + b\n  + a - b\n\n"
+    press(session, "{verdict.name}\r", "Saved as {verdict.name}.")
+    expect saved().verdicts.values() == [verdict]
+  })
+}
+
+test "a stray Enter only shows the mutant again" with scenarios {
+  with_tool(() => {
+    Exec.register("sh", pager())
+    session = start_on_terminal()
+    session.type_text("\r")
+    expect becomes_true(1s, () => Exec.calls.size == 2)
+    expect saved() == Ledger()
+  })
+}
+
+test "Esc, Ctrl-C and the menu's quit all end the session" with scenarios {
+  with_tool(() => {
+    Exec.register("sh", pager())
+    session = start_on_terminal()
+    press(session, each("\u{1b}", "\u{3}", "quit\r"), "Estimate")
+    expect session.wait_for_exit(1s) == 0 and saved() == Ledger()
+  })
+}
+
+test "if the pager fails, the change is printed" with scenarios {
+  with_tool(() => {
+    Exec.register("sh", pager(code: 127))
+    expect start_on_terminal().terminal_output().contains("+ a - b")
   })
 }

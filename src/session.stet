@@ -1,4 +1,6 @@
 // The review itself: show a mutant, ask for a verdict, save it and choose the next.
+import io
+import user
 import ./ask
 import ./ledger { Ledger, Verdict }
 import ./page
@@ -27,7 +29,7 @@ pub fn review(report: Report, path: Path, context: Size) {
 fn Session.examine(self, mutant: Mutant) -> Verdict? {
   @show(mutant)
   loop {
-    match ask.next_action() {
+    match ask.next_action(mutant.title()) {
       :equivalent => return :equivalent
       :killable => return :killable
       :skip => return :skip
@@ -38,7 +40,12 @@ fn Session.examine(self, mutant: Mutant) -> Verdict? {
 }
 
 fn Session.show(self, mutant: Mutant) {
-  Console.print(page.render(mutant, @report.sources[mutant.file], @context))
+  text = page.render(mutant, @report.sources[mutant.file], @context) + "\n"
+  user.any_pager(add => add(text)) catch e {
+    // Nobody should be asked about a change that they couldn't see.
+    Log.line("survivors: {e}")
+    io.write_stdout(text)
+  }
 }
 
 fn Session.record(edit self, mutant: Mutant, verdict: Verdict) {
