@@ -9,6 +9,7 @@ pub table Action | letter: Str | label: Str {
   equivalent     | "e"         | "equivalent"
   killable       | "k"         | "killable"
   skip           | "s"         | "skip"
+  note           | "n"         | "note"
   view           | "v"         | "view again"
   quit           | "q"         | "quit"
 }

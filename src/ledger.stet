@@ -5,7 +5,10 @@ import ./report { Mutant }
 pub type Verdict = equivalent | killable | skip
 
 // A Map has room for only one verdict for each mutant.
-pub type Ledger { pub readonly verdicts: Map<Mutant, Verdict> }
+pub type Ledger {
+  pub readonly verdicts: Map<Mutant, Verdict>,
+  pub readonly notes: Map<Mutant, Text>,
+}
   claim every method { keeps_verdicts(old self, self) }
 
 pub Ledger is Json { is_saved = true }
@@ -17,7 +20,7 @@ pub spec fn keeps_verdicts(was: Ledger, now: Ledger) -> Bool {
 pub fn Ledger.new() -> Ledger {
   claim result.verdicts.is_empty()
 
-  Ledger { verdicts: Map() }
+  Ledger { verdicts: Map(), notes: Map() }
 }
 
 // Does nothing if the mutant has a verdict already.
@@ -27,7 +30,26 @@ pub fn Ledger.judge(edit self, mutant: Mutant, verdict: Verdict) {
     other == mutant or @verdicts.get(other) == (old @verdicts).get(other)
   }
 
+  claim identical(@notes, old @notes)
+
   if not @verdicts.has(mutant) { @verdicts[mutant] = verdict }
+}
+
+pub fn Ledger.note(self, mutant: Mutant) -> Str { @notes.get(mutant) else "" }
+
+// Replaces the note `opened` with `edited`. If another session has changed the note since it was
+// opened, both versions are kept. An empty note is removed.
+pub fn Ledger.revise_note(edit self, mutant: Mutant, opened: Str, edited: Str) {
+  claim identical(@verdicts, old @verdicts)
+
+  current = copy @note(mutant)
+  revised = if current == opened or current == edited {
+    copy edited
+  } else {
+    copy "{current}\n\n{edited}".trim()
+  }
+
+  if revised.is_empty() { _ = @notes.swap_remove(mutant) } else { @notes[mutant] = revised }
 }
 
 pub fn Ledger.encode(self) -> Text { json.pretty(json.encode(self)) + "\n" }

@@ -57,7 +57,7 @@ test "a file that can't be used is named" with scenarios {
   })
 }
 
-const question = "Verdict? [e]quivalent, [k]illable, [s]kip, [v]iew again, [q]uit\n"
+const question = "Verdict? [e]quivalent, [k]illable, [s]kip, [n]ote, [v]iew again, [q]uit\n"
 
 fn saved() -> Ledger { Ledger.decode(read_file("verdicts") else return Ledger()) }
 
@@ -237,5 +237,15 @@ test "if the pager fails, the change is printed" with scenarios {
   with_tool(() => {
     Exec.register("sh", pager(code: 127))
     expect start_on_terminal().terminal_output().contains("+ a - b")
+  })
+}
+
+test "without a working editor, the review goes on" with scenarios {
+  with_tool(() => {
+    Exec.register("sh", Script { code: 1 })
+    (setting, message) = each(("", "set VISUAL or EDITOR"), ("EDITOR=broken", "the editor failed"))
+    outcome = run_command("{setting} report verdicts", input: "n\nk\n")
+    expect outcome.exit_code == 0 and outcome.stderr.contains(message)
+    expect saved().verdicts.values() == [:killable] and saved().notes.is_empty()
   })
 }

@@ -32,5 +32,8 @@ fn row(number: Str, width: Int, mark: Str, line: Str) -> Text {
   "{if line.is_empty() { text.trim_end() } else { text }}\n"
 }
 
+// Indents a note, to go below its mutant.
+pub fn note(text: Str) -> Text { text.lines().map(line => "  | {printable(line)}\n").join("") }
+
 // A report's text mustn't be able to send commands to the terminal, or hide part of a change.
 pub fn printable(line: Str) -> Text { printf.replace_control_chars(line.replace("\t", "    ")) }

@@ -26,13 +26,14 @@ pub fn review(report: Report, path: Path, context: Size) {
 }
 
 // Returns none if the reviewer quits.
-fn Session.examine(self, mutant: Mutant) -> Verdict? {
+fn Session.examine(edit self, mutant: Mutant) -> Verdict? {
   @show(mutant)
   loop {
     match ask.next_action(mutant.title()) {
       :equivalent => return :equivalent
       :killable => return :killable
       :skip => return :skip
+      :note => @edit_note(mutant)
       :view => @show(mutant)
       :quit => return none
     }
@@ -40,12 +41,50 @@ fn Session.examine(self, mutant: Mutant) -> Verdict? {
 }
 
 fn Session.show(self, mutant: Mutant) {
-  text = page.render(mutant, @report.sources[mutant.file], @context) + "\n"
+  var text = page.render(mutant, @report.sources[mutant.file], @context) + "\n"
+  if @ledger.notes.get(mutant) is some(note) { text.add("Note:\n{page.note(note)}\n") }
+
   user.any_pager(add => add(text)) catch e {
     // Nobody should be asked about a change that they couldn't see.
     Log.line("survivors: {e}")
     io.write_stdout(text)
   }
+}
+
+fn Session.edit_note(edit self, mutant: Mutant) {
+  opened = copy @ledger.note(mutant)
+  edited = from_editor(opened) else return
+  if edited == opened { return Console.print("The note is unchanged.") }
+
+  @ledger = store.save_note(@path, mutant, opened, edited) catch e {
+    // The editor's file is gone, so this is the only copy.
+    Console.print("This note may not have been saved:\n{page.note(edited)}")
+    fail e
+  }
+
+  Console.print("Saved the note.")
+}
+
+// Returns none, and says why, if the editor gave no text. The review can go on without it.
+fn from_editor(note: Str) -> Text? {
+  outcome = user.any_editor(
+    if note.is_empty() { "" } else { "{note}\n" },
+    io.temp_folder(),
+    ".md",
+  ) catch e {
+    Log.line("survivors: couldn't edit the note: {e}")
+    return none
+  }
+
+  match outcome {
+    :saved(text) => return text.trim()
+    :no_editor => Log.line("survivors: set VISUAL or EDITOR to write a note")
+    :failed(_) => Log.line("survivors: the editor failed, so the note is unchanged")
+    :draft_left(draft, _) =>
+      Log.line("survivors: the editor failed, and left your draft in {draft.display()}")
+  }
+
+  none
 }
 
 fn Session.record(edit self, mutant: Mutant, verdict: Verdict) {

@@ -34,6 +34,10 @@ pub fn save_verdict(path: Path, mutant: Mutant, verdict: Verdict) -> Ledger {
   change_ledger(path, (edit ledger) => ledger.judge(mutant, verdict))
 }
 
+pub fn save_note(path: Path, mutant: Mutant, opened: Str, edited: Str) -> Ledger {
+  change_ledger(path, (edit ledger) => ledger.revise_note(mutant, opened, edited))
+}
+
 // Reads the file again, under a lock, so that what other sessions have saved is kept.
 fn change_ledger(path: Path, change: readonly fn(edit Ledger)) -> Ledger {
   var ledger = Ledger()
