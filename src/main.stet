@@ -10,7 +10,7 @@ import ./summary
 data Options {
   report: cli.File,    // the run's JSON report, as Stryker writes it
   verdicts: cli.File,  // where verdicts are saved, and resumed from
-  status: Bool,        // print the results so far, and ask nothing
+  status: Bool,        // print the verdicts, notes and estimates so far, and ask nothing
   context: Size = 8,   // how many lines to show on each side of a change
 }
 
@@ -25,6 +25,7 @@ fn run(options: Options) {
   }
 
   ledger = store.load_ledger(options.verdicts.path())
+  if options.status { io.write_stdout(summary.findings(report.survivors, ledger)) }
   io.write_stdout(summary.estimates(report.survivors, ledger))
 }
 

@@ -13,14 +13,21 @@ fn with_tool(scene: fn()) {
   scenarios.run(main, autostart: false, files: [("report", report)], scene)
 }
 
-test "the estimates come from the report and the saved verdicts" with scenarios {
+test "the status has the saved verdicts and notes, and the estimates" with scenarios {
   var ledger = Ledger()
   ledger.judge(mutant(1, "Math"), :equivalent)
   ledger.judge(mutant(3, "Logic"), :skip)
+  ledger.revise_note(mutant(2, "Math"), "", "Is b ever 0?\nAsk Ann.")
   with_tool(() => {
     write_file("verdicts", ledger.encode())
     expect run_command("report verdicts --status") == CommandResult {
       stdout: """
+        equivalent  a.js:1:3 Math: + -> -
+        unreviewed  a.js:2:3 Math: + -> -
+          | Is b ever 0?
+          | Ask Ann.
+        skip        a.js:3:3 Logic: + -> -
+
         Operator  Equivalent  Killable  Skipped  Left  Estimate
         Logic              0         0        1     0     50.0%
         Math               1         0        0     1     66.7%

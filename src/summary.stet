@@ -2,6 +2,7 @@
 import unicode
 import ./estimate { Tally }
 import ./ledger { Ledger }
+import ./page
 import ./report { Mutant }
 import ./triage
 
@@ -9,6 +10,25 @@ pub fn progress(survivors: [Mutant], ledger: Ledger) -> Text {
   reviewed = survivors.count(mutant => ledger.verdicts.has(mutant))
   "Reviewed {reviewed} of {survivors.size.with_noun("survivor", "survivors")}."
 }
+
+// Each survivor that has a verdict or a note, with its change on one line.
+pub fn findings(survivors: [Mutant], ledger: Ledger) -> Text {
+  var text = ""
+  for mutant in survivors {
+    (verdict, note) = (ledger.verdicts.get(mutant), ledger.note(mutant))
+    if verdict is none and note.is_empty() { continue }
+
+    change = "{one_line(mutant.original)} -> {one_line(mutant.replacement)}"
+    text.add(
+      page.printable("{(verdict?.name else "unreviewed").pad_end(10)}  {mutant.title()}: {change}")
+    )
+    text.add("\n{page.note(note)}")
+  }
+
+  if text.is_empty() { text } else { text + "\n" }
+}
+
+fn one_line(code: Str) -> Text { code.lines().map(line => line.trim()).join(" ") }
 
 // A row for each operator, in order of name, and then the progress.
 pub fn estimates(survivors: [Mutant], ledger: Ledger) -> Text {
