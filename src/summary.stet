@@ -8,7 +8,7 @@ import ./triage
 
 pub fn progress(survivors: [Mutant], ledger: Ledger) -> Text {
   reviewed = survivors.count(mutant => ledger.verdicts.has(mutant))
-  "Reviewed {reviewed} of {survivors.size.with_noun("survivor", "survivors")}."
+  "Reviewed {reviewed.with_commas()} of {survivors.size.with_noun("survivor", "survivors")}."
 }
 
 // Each survivor that has a verdict or a note, with its change on one line.
