@@ -128,7 +128,7 @@ test "a verdict follows its change into a new report, and no other" with scenari
     write_file("report", report_of([entry(1, "Math", "*"), entry(1, "Math")]))
     expect run_command("report verdicts", input: "k\n").stdout.contains("+ a * b")
 
-    write_file("report", report_of([entry(1, "Math")]).replace("a + b", "a / b"))
+    write_file("report", report_of([entry(1, "Math")]).replace("a + b", each("a / b", "c + d")))
     expect run_command("report verdicts --status").stdout.contains("Reviewed 0 of 1 survivor.")
     _ = run_command("report verdicts", input: "s\n")
     expect saved().verdicts.values() == [:equivalent, :killable, :skip]

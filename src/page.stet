@@ -3,9 +3,9 @@ import printf
 import ./report { Mutant }
 import ./source { Source }
 
-// Shows the changed lines as a diff, with up to `context` lines on each side.
+// Shows the changed lines as a diff, with up to `context` lines on each side. `code` is the
+// source that the mutant was read from.
 pub fn render(mutant: Mutant, code: Source, context: Size) -> Text {
-  excerpt = code.excerpt(mutant.location) else panic("a survivor is inside its source")
   (first, last) = (mutant.location.start.line, mutant.location.end.line)
 
   // The empty line after a final line feed isn't context.
@@ -18,7 +18,7 @@ pub fn render(mutant: Mutant, code: Source, context: Size) -> Text {
     page.add(row("{number}", width, if number < first { " " } else { "-" }, code.lines[number - 1]))
   }
 
-  mutated = excerpt.before + mutant.replacement + excerpt.after
+  mutated = mutant.original.before + mutant.replacement + mutant.original.after
   for line in mutated.split('\n') { page.add(row("", width, "+", line)) }
   for number in last + 1..=shown_end {
     page.add(row("{number}", width, " ", code.lines[number - 1]))

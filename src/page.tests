@@ -26,8 +26,9 @@ test "a change can remove and add several lines" {
     end: Position { line: 3, column: 2 },
   }
 
-  expect render(Mutant { ..mutant(1, "Block", "[\n]"), location }, Source("x = [\n  1\n];"), 3)
-    == """
+  code = Source("x = [\n  1\n];")
+  original = code.excerpt(location) else panic("it's inside")
+  expect render(Mutant { ..mutant(1, "Block", "[\n]"), location, original }, code, 3) == """
       a.js:1:5 Block
 
       1 - x = [

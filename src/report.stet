@@ -1,14 +1,15 @@
 // Reads the survivors from a mutation-testing report (mutation-testing-report-schema).
 import json { Json }
-import ./source { Location, Source }
+import ./source { Excerpt, Location, Source }
 
-// A mutant is identified by its change. A report's ids are left out, since the next run may give
-// the same id to another mutant. The order of the fields is the order that breaks ties.
+// A mutant is identified by its change and the lines that it's in. A report's ids are left out,
+// since the next run may give the same id to another mutant. The order of the fields is the order
+// that breaks ties.
 pub data Mutant {
   file: Text,
   location: Location,
   operator: Text,
-  original: Text,
+  original: Excerpt,
   replacement: Text,
 }
 
@@ -50,7 +51,7 @@ fn RawMutant.resolve(self, file: Str, code: Source) -> Mutant {
     file,
     location: @location,
     operator: @mutator_name,
-    original: excerpt.inside,
+    original: excerpt,
     replacement: source.with_line_feeds(replacement),
   }
 }

@@ -1,7 +1,7 @@
 // Reports and mutants that several tests share.
 import json
 import ./report { Mutant }
-import ./source { Location, Position }
+import ./source { Excerpt, Location, Position }
 
 // A mutant in a report that replaces the operator of "a + b" on this line.
 pub fn entry(line: Int, operator: Str, replacement: Str = "-", status: Str = "Survived") -> Text {
@@ -30,5 +30,6 @@ pub fn report_of(entries: [Text], lines: Int = 3) -> Text {
 // What `entry` reads as.
 pub fn mutant(line: Int, operator: Str, replacement: Str = "-") -> Mutant {
   location = Location { start: Position { line, column: 3 }, end: Position { line, column: 4 } }
-  Mutant { file: "a.js", location, operator, original: "+", replacement }
+  original = Excerpt { before: "a ", inside: "+", after: " b" }
+  Mutant { file: "a.js", location, operator, original, replacement }
 }

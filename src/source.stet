@@ -12,6 +12,7 @@ pub type Source { pub readonly lines: List<Text> }
 
 // The whole lines that a location touches, cut at its start and its end.
 pub data Excerpt { before: Text, inside: Text, after: Text }
+pub Excerpt is Ordered
 
 pub fn Source.new(text: Str) -> Source {
   Source { lines: with_line_feeds(text).split('\n').map(line => copy line) }

@@ -18,7 +18,7 @@ pub fn findings(survivors: [Mutant], ledger: Ledger) -> Text {
     (verdict, note) = (ledger.verdicts.get(mutant), ledger.note(mutant))
     if verdict is none and note.is_empty() { continue }
 
-    change = "{one_line(mutant.original)} -> {one_line(mutant.replacement)}"
+    change = "{one_line(mutant.original.inside)} -> {one_line(mutant.replacement)}"
     text.add(
       page.printable("{(verdict?.name else "unreviewed").pad_end(10)}  {mutant.title()}: {change}")
     )

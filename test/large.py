@@ -9,6 +9,7 @@ from collections import Counter
 from fractions import Fraction
 
 FILES, LINES, ANSWERS = 200, 500, 12
+ORIGINAL = {"before": "a ", "inside": "+", "after": " b"}
 rng = random.Random(1)
 
 
@@ -26,7 +27,7 @@ for name in (f"src/{number}.js" for number in range(FILES)):
         mutants.append({"id": f"{name}{line}", "mutatorName": operator, "status": "Survived", **change})
         if rng.random() < 0.9:
             verdict = rng.choice(["equivalent", "killable", "skip"])
-            verdicts.append([{"file": name, "operator": operator, "original": "+", **change}, verdict])
+            verdicts.append([{"file": name, "operator": operator, "original": ORIGINAL, **change}, verdict])
             counts[operator, verdict] += 1
         else:
             left.append((name, line, operator))
