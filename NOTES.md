@@ -18,3 +18,21 @@
 4. Once I'm told that a verdict or a note is saved, it survives a quit, a crash or a power cut.
 5. When I resume, I have the same verdicts and estimates as before I quit.
 6. A verdict stays with the change that I was shown, and never moves to another mutant.
+
+## Other rules
+- Ties go by file name, then location, operator and replacement, whatever the report's order.
+- Only the status `Survived` counts. `NoCoverage` mutants aren't offered.
+- Mutants that make the same change at the same place, by the same operator, are one mutant.
+- A verdict or a note applies to a later report only if the mutant's file, location, operator,
+  replacement and own lines are the same. Others stay in the file, but aren't listed or counted.
+  An edit elsewhere in the code doesn't make a verdict lapse, unless it moves the mutant.
+- A report is refused if a survivor has no replacement, or its location isn't in its source. Columns
+  count UTF-16 code units.
+- A verdicts file that's damaged, empty or has two verdicts for a mutant is refused and left alone.
+- Several sessions may share a verdicts file. The first verdict on a mutant stands, and a session
+  that gives a different one is told so. If two edit a note at once, both versions are kept.
+- A note can be written until its mutant has a verdict. It's saved as the editor closes, and an
+  empty one is removed. If the save fails, the note is printed.
+- If the pager fails, the change is printed. If the editor fails, the review goes on.
+- Control characters in a report or a note are shown as U+FFFD, and a tab as four spaces.
+- The exit code is 0 after a quit, 1 if a file can't be read or saved, and 2 for a wrong command line.
