@@ -57,7 +57,7 @@ pub spec fn has_larger_change(a: Tally, b: Tally) -> Bool {
 }
 
 pub fn Tally.moves_more_than(self, other: Tally) -> Bool {
-  claim result == has_larger_change(self, other) by { unfold has_larger_change(self, other) }
+  claim result == has_larger_change(self, other)
 
   (mine, theirs) = (@expected_change(), other.expected_change())
   mine.numerator * theirs.denominator > theirs.numerator * mine.denominator
@@ -68,17 +68,10 @@ pub proof fn beats_the_rest(winner: Tally, best: Tally, other: Tally) {
   claim if has_larger_change(winner, best) and not has_larger_change(other, best) {
     has_larger_change(winner, other)
   }
-
-  unfold has_larger_change(winner, best)
-  unfold has_larger_change(other, best)
-  unfold has_larger_change(winner, other)
 }
 
 pub proof fn never_both_larger(a: Tally, b: Tally) {
   claim not (has_larger_change(a, b) and has_larger_change(b, a))
-
-  unfold has_larger_change(a, b)
-  unfold has_larger_change(b, a)
 }
 
 // Rounds to a tenth of a percent, with halves going up.

@@ -53,12 +53,13 @@ pub fn next(survivors: [Mutant], verdicts: Map<Mutant, Verdict>) -> Size? {
     if best is some(chosen) {
       to_beat = tally_for(survivors[chosen], by_operator)
       if not tally.moves_more_than(to_beat) { continue }
+
+      // Whatever the old choice was at least as good as, the new one beats.
       prove every other: Tally {
         has_larger_change(other, to_beat)
           or (has_larger_change(tally, other) and not has_larger_change(other, tally))
       } by {
         estimate.beats_the_rest(tally, to_beat, other)
-        estimate.never_both_larger(tally, other)
       }
     }
 
