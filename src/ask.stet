@@ -4,6 +4,7 @@ import screen_io
 import system
 import terminal
 import extra/prompt
+import ./keys
 
 pub table Action | letter: Str | label: Str {
   equivalent     | "e"         | "equivalent"
@@ -28,13 +29,37 @@ pub fn next_action(title: Str) -> Action {
   }
 }
 
+// A verdict is final, so this asks again if the menu lands on one that the reviewer didn't pick.
 fn from_menu(title: Str) -> Action {
+  claim if succeeds and result is :equivalent | :killable | :skip {
+    last show_menu returned shown
+      and shown.0 == result
+      and if shown.1.typed.is_empty() {
+        shown.1.ends_with_arrow
+      } else {
+        result.label.starts_with(shown.1.typed)
+      }
+  }
+
+  loop {
+    (action, entry) = show_menu(title)
+    if action is :note | :view | :quit or entry.picks(action.label) { return action }
+    Console.print("Nothing was saved. Type the start of a choice, or use the arrows.")
+  }
+}
+
+fn show_menu(title: Str) -> (Action, keys.Entry) {
   var menu = prompt.Menu.new("Verdict on {title}", Action.all.map(action => copy action.label))
 
-  // A verdict is final, so a stray Enter mustn't give one.
+  // A stray Enter mustn't give a verdict.
   menu.set_cursor(Int(Action.view))
-  choice = terminal.prompt(screen => with screen_io.ScreenIo = screen { menu.select() })
-  Action.all[choice else return :quit]
+  with keys.Pressed = keys.KeyLog {} {
+    choice = terminal.prompt(screen => with screen_io.ScreenIo = screen {
+      with screen_io.ScreenIo = keys.Recorder {} { menu.select() }
+    })
+
+    (if choice is some(row) { Action.all[row] } else { :quit }, keys.Pressed.entry())
+  }
 }
 
 // Asks until it gets an answer. The end of the input means quit.

@@ -221,6 +221,86 @@ test "on a terminal, the change is in the pager and the verdict comes from a men
   })
 }
 
+const up = "\u{1b}[A"
+const down = "\u{1b}[B"
+const page_up = "\u{1b}[5~"
+const backspace = "\u{7f}"
+
+test "a verdict is picked by its first letters, or by the arrows" with scenarios {
+  with_tool(() => {
+    (keys, verdict) = each(
+      ("e", Verdict.equivalent),
+      ("k", :killable),
+      ("s", :skip),
+      ("eq", :equivalent),
+      ("qn{backspace}{backspace}k", :killable),
+      ("qn\u{15}s", :skip),
+      ("\u{1b}[200~kill\u{1b}[201~", :killable),
+      ("{down}{down}", :equivalent),
+      ("{up}{up}{up}", :killable),
+      ("\u{10}\u{10}", :skip),
+    )
+
+    Exec.register("sh", pager())
+    press(start_on_terminal(), keys + each("\r", "\n"), "Saved as {verdict.name}.")
+    expect saved().verdicts.values() == [verdict]
+  })
+}
+
+test "the first letters of the other choices give no verdict" with scenarios {
+  with_tool(() => {
+    Exec.register("sh", pager())
+    (keys, expected, pages) =
+      each(("n", "set VISUAL or EDITOR", 1), ("v", "view again", 2), ("q", "Estimate", 1))
+
+    session = start_on_terminal()
+    press(session, "{keys}\r", expected)
+    _ = session.wait_for_exit(1s)
+    expect Exec.calls.size == pages and saved() == Ledger()
+  })
+}
+
+test "keys that only land on a verdict save nothing, and the menu asks again" with scenarios {
+  with_tool(() => {
+    Exec.register("sh", pager())
+    session = start_on_terminal()
+    keys = each("qn", "b", "p", "é", " ", "k{backspace}", "q{down}", page_up)
+    press(session, "{keys}\r", "Nothing was saved.")
+    expect saved() == Ledger()
+    press(session, "k\r", "Saved as killable.")
+    expect saved().verdicts.get(mutant(1, "Math")) == :killable
+  })
+}
+
+test "two letters give a verdict only if they start its name" with scenarios {
+  with_tool(() => {
+    Exec.register("sh", pager())
+    letters = "eqksniv "
+    for first in letters.chars {
+      for second in letters.chars {
+        typed = "{first}{second}"
+        write_file("verdicts", Ledger().encode())
+        session = start_on_terminal()
+        session.type_text("{typed}\r")
+        _ = session.wait_for_exit(1s)
+        session.signal(:kill)
+        expect saved().verdicts.values() == Verdict.all.filter(
+          each => not typed.is_blank() and each.name.starts_with(typed.trim())
+        )
+      }
+    }
+  })
+}
+
+test "a terminal that can't draw a menu is asked by lines" with scenarios {
+  with_tool(() => {
+    session = start_command("TERM=dumb report verdicts", has_terminal: true)
+    press(session, "", question.trim())
+    press(session, "qn\nk\n", "Saved as killable.")
+    expect saved().verdicts.values() == [:killable]
+  })
+}
+
 test "a stray Enter only shows the mutant again" with scenarios {
   with_tool(() => {
     Exec.register("sh", pager())
