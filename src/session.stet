@@ -18,8 +18,7 @@ pub fn review(report: Report, path: Path, context: Size) {
 
   var session = Session { report, path, context, ledger: store.resume_ledger(path) }
   Console.print("{summary.progress(report.survivors, session.ledger)}\n")
-  while triage.next(report.survivors, session.ledger.verdicts) is some(chosen) {
-    mutant = report.survivors[chosen]
+  while triage.next_mutant(report, session.ledger.verdicts) is some(mutant) {
     verdict = session.examine(mutant) else return Console.print("")
     session.record(mutant, verdict)
   }

@@ -2,7 +2,7 @@
 // to the next, so a resumed session can't differ from one that never stopped.
 import ./estimate { Tally, has_larger_change }
 import ./ledger { Verdict }
-import ./report { Mutant }
+import ./report { Mutant, Report, comes_before }
 
 // Verdicts on mutants that aren't among the survivors don't count.
 pub fn tallies(survivors: [Mutant], verdicts: Map<Mutant, Verdict>) -> Map<Text, Tally> {
@@ -10,10 +10,19 @@ pub fn tallies(survivors: [Mutant], verdicts: Map<Mutant, Verdict>) -> Map<Text,
     is_tally(result.get(operator) else Tally {}, operator, survivors, verdicts)
   }
 
+  // An operator is there even if it has no verdicts, but only if it has a survivor.
+  claim every operator: Text {
+    result.has(operator) == survivors.any(mutant => mutant.operator == operator)
+  }
+
   var by_operator = Map<Text, Tally>()
   for at, mutant in survivors {
     invariant every operator: Text {
       is_tally(by_operator.get(operator) else Tally {}, operator, survivors[..at], verdicts)
+    }
+
+    invariant every operator: Text {
+      by_operator.has(operator) == survivors[..at].any(each => each.operator == operator)
     }
 
     edit tally = by_operator.get_or_insert(mutant.operator, Tally {})
@@ -39,8 +48,32 @@ spec fn is_tally(
       == survivors.count(m => m.operator == operator and verdicts.get(m) == :killable)
 }
 
+// Returns the mutant to review next, or none if they all have verdicts.
+pub fn next_mutant(report: Report, verdicts: Map<Mutant, Verdict>) -> Mutant? {
+  claim (result is none) == every mutant in report.survivors { verdicts.has(mutant) }
+  claim if result is some(chosen) { is_next(chosen, report, verdicts) }
+
+  report.survivors[try next(report.survivors, verdicts)]
+}
+
+// It's an unreviewed survivor, and each of the others has a smaller expected change, or the same
+// one and a later place in the order that NOTES.md gives.
+pub spec fn is_next(chosen: Mutant, report: Report, verdicts: Map<Mutant, Verdict>) -> Bool {
+  if verdicts.has(chosen) or not report.survivors.has(chosen) { return false }
+
+  by_operator = tallies(report.survivors, verdicts)
+  mine = by_operator.get(chosen.operator) else return false
+  every other in report.survivors {
+    other == chosen
+      or verdicts.has(other)
+      or (by_operator.get(other.operator) is some(theirs)
+        and not has_larger_change(theirs, mine)
+        and (has_larger_change(mine, theirs) or comes_before(chosen, other)))
+  }
+}
+
 // Returns the position of the next mutant to review, or none if they all have verdicts.
-pub fn next(survivors: [Mutant], verdicts: Map<Mutant, Verdict>) -> Size? {
+fn next(survivors: [Mutant], verdicts: Map<Mutant, Verdict>) -> Size? {
   claim is_best(result, survivors, verdicts, tallies(survivors, verdicts))
 
   by_operator = tallies(survivors, verdicts)
