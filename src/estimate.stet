@@ -74,10 +74,27 @@ pub proof fn never_both_larger(a: Tally, b: Tally) {
   claim not (has_larger_change(a, b) and has_larger_change(b, a))
 }
 
-// Rounds to a tenth of a percent, with halves going up.
-pub fn Fraction.percent(self) -> Text {
-  require @numerator >= 0
+// The rate as it's printed. It's rounded to a tenth of a percent, with halves going up.
+pub fn Tally.percent(self) -> Text {
+  claim never panics
+  claim is_percentage(result, self)
 
-  tenths = (2000 * @numerator + @denominator) / (2 * @denominator)
+  Fraction { numerator, denominator } = @rate()
+  tenths = Int((2000 * numerator + denominator) / (2 * denominator))
+  prove is_nearest(tenths, self)
   "{tenths / 10}.{tenths % 10}%"
+}
+
+// The text is a percentage from 0.0% to 100.0%, and is the nearest one to the tally's rate.
+pub spec fn is_percentage(text: Str, tally: Tally) -> Bool {
+  opaque
+  any tenths in 0..=1000 {
+    text == "{tenths / 10}.{tenths % 10}%" and is_nearest(tenths, tally)
+  }
+}
+
+// tenths / 1000 is at most half a tenth of a percent above the rate, and less than that below it.
+spec fn is_nearest(tenths: Int, tally: Tally) -> Bool {
+  (top, bottom) = (tally.equivalent + 1, tally.equivalent + tally.killable + 2)
+  -bottom < 2 * (tenths * bottom - 1000 * top) <= bottom
 }

@@ -1,7 +1,9 @@
-expect Tally {}.rate().percent() == "50.0%"
-expect Tally { equivalent: 1 }.rate().percent() == "66.7%"
-expect Tally { equivalent: 1, killable: 7 }.rate().percent() == "20.0%"
-expect Tally { killable: 14 }.rate().percent() == "6.3%"
+expect Tally {}.percent() == "50.0%"
+expect Tally { equivalent: 1 }.percent() == "66.7%"
+expect Tally { equivalent: 1, killable: 7 }.percent() == "20.0%"
+expect Tally { killable: 14 }.percent() == "6.3%"
+expect Tally { equivalent: 1 << 56 }.percent() == "100.0%"
+expect Tally { killable: 1 << 56 }.percent() == "0.0%"
 
 // From 1/2, either verdict moves the rate by 1/6.
 expect Tally {}.expected_change() == Fraction { numerator: 2, denominator: 12 }

@@ -87,15 +87,8 @@ fn from_editor(note: Str) -> Text? {
 }
 
 fn Session.record(edit self, mutant: Mutant, verdict: Verdict) {
-  @ledger = store.save_verdict(@path, mutant, verdict)
-  kept = @ledger.verdicts[mutant]
-  outcome = if kept == verdict {
-    "Saved as {verdict.name}."
-  } else {
-    "Not saved: another session has already said {kept.name}."
-  }
+  proved require @report.survivors.has(mutant)
 
-  rate = triage.tallies(@report.survivors, @ledger.verdicts)[mutant.operator].rate()
-  estimate = "{page.printable(mutant.operator)} is now at {rate.percent()}."
-  Console.print("{outcome} {estimate} {summary.progress(@report.survivors, @ledger)}\n")
+  @ledger = store.save_verdict(@path, mutant, verdict)
+  Console.print("{summary.outcome(mutant, verdict, @report.survivors, @ledger)}\n")
 }

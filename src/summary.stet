@@ -1,7 +1,7 @@
 // What a review has found so far, as text.
 import unicode
-import ./estimate { Tally }
-import ./ledger { Ledger }
+import ./estimate { Tally, is_percentage }
+import ./ledger { Ledger, Verdict }
 import ./page
 import ./report { Mutant }
 import ./triage
@@ -9,6 +9,34 @@ import ./triage
 pub fn progress(survivors: [Mutant], ledger: Ledger) -> Text {
   reviewed = survivors.count(mutant => ledger.verdicts.has(mutant))
   "Reviewed {reviewed.with_commas()} of {survivors.size.with_noun("survivor", "survivors")}."
+}
+
+// The line that follows a verdict. `ledger` is what the file held after the save.
+pub fn outcome(mutant: Mutant, verdict: Verdict, survivors: [Mutant], ledger: Ledger) -> Text {
+  proved require survivors.has(mutant) and ledger.verdicts.has(mutant)
+
+  // A verdict that isn't in the file is never called saved.
+  claim result.starts_with("Saved") == (ledger.verdicts[mutant] == verdict)
+
+  kept = ledger.verdicts[mutant]
+  saved = if kept == verdict {
+    "Saved as {verdict.name}."
+  } else {
+    "Not saved: another session has already said {kept.name}."
+  }
+
+  estimate =
+    "{page.printable(mutant.operator)} is now at {estimate_for(mutant, survivors, ledger)}."
+  "{saved} {estimate} {progress(survivors, ledger)}"
+}
+
+// There's an estimate even if the operator has only had skips.
+fn estimate_for(mutant: Mutant, survivors: [Mutant], ledger: Ledger) -> Text {
+  proved require survivors.has(mutant)
+  claim never panics
+  claim is_percentage(result, triage.tallies(survivors, ledger.verdicts)[mutant.operator])
+
+  triage.tallies(survivors, ledger.verdicts)[mutant.operator].percent()
 }
 
 // Each survivor that has a verdict or a note, with its change on one line.
@@ -34,6 +62,20 @@ fn one_line(code: Str) -> Text { code.lines().map(line => line.trim()).join(" ")
 pub fn estimates(survivors: [Mutant], ledger: Ledger) -> Text {
   if survivors.is_empty() { return "The report has no survivors.\n" }
 
+  heading: List<Text> = ["Operator", "Equivalent", "Killable", "Skipped", "Left", "Estimate"]
+  cells = [heading] + rows(survivors, ledger)
+  unicode.format_table(cells, [:left, :right, :right, :right, :right, :right])
+    + "{progress(survivors, ledger)}\n"
+}
+
+fn rows(survivors: [Mutant], ledger: Ledger) -> List<List<Text>> {
+  // Every survivor's operator has a row, and each row has its own operator's counts and estimate.
+  claim every mutant in survivors {
+    any row in result { row.first() == mutant.operator }
+  }
+
+  claim every row in result { is_row(row, triage.tallies(survivors, ledger.verdicts)) }
+
   var skipped = Map<Text, Int>(), unreviewed = Map<Text, Int>()
   for mutant in survivors {
     match ledger.verdicts.get(mutant) {
@@ -44,21 +86,31 @@ pub fn estimates(survivors: [Mutant], ledger: Ledger) -> Text {
   }
 
   tallies = triage.tallies(survivors, ledger.verdicts)
-  var rows: List<List<Text>> = [
-    ["Operator", "Equivalent", "Killable", "Skipped", "Left", "Estimate"],
-  ]
-  for operator in tallies.keys().sorted() {
-    tally = tallies[operator]
-    rows.push([
-      operator,
-      "{tally.equivalent}",
-      "{tally.killable}",
-      "{skipped.get(operator) else 0}",
-      "{unreviewed.get(operator) else 0}",
-      tally.rate().percent(),
-    ])
-  }
+  operators = tallies.keys().sorted()
+  listed = operators.map(
+    name => row_for(name, tallies[name], skipped.get(name) else 0, unreviewed.get(name) else 0)
+  )
 
-  unicode.format_table(rows, [:left, :right, :right, :right, :right, :right])
-    + "{progress(survivors, ledger)}\n"
+  prove every mutant in survivors { tallies.has(mutant.operator) }
+  prove every mutant in survivors { operators.has(mutant.operator) }
+  prove every at, operator in operators { listed[at].first() == operator }
+  listed
+}
+
+fn row_for(operator: Str, tally: Tally, skipped: Int, left: Int) -> List<Text> {
+  claim result.size == 6
+    and result[0] == operator
+    and result[1] == "{tally.equivalent}"
+    and result[2] == "{tally.killable}"
+    and is_percentage(result[5], tally)
+
+  [operator, "{tally.equivalent}", "{tally.killable}", "{skipped}", "{left}", tally.percent()]
+}
+
+spec fn is_row(row: [Text], tallies: Map<Text, Tally>) -> Bool {
+  [operator, equivalent, killable, _, _, estimate] = row else return false
+  tally = tallies.get(operator) else return false
+  equivalent == "{tally.equivalent}"
+    and killable == "{tally.killable}"
+    and is_percentage(estimate, tally)
 }
