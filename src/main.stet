@@ -2,9 +2,14 @@
 import cli
 import io
 import system
+import user
 import ./session
 import ./store
 import ./summary
+
+// Every save goes through the one function that keeps earlier verdicts. The pager and the editor
+// are the user's own programs, which a proof can't see into.
+claim never uses files except [files.read, store.change_ledger, user.any_pager, user.any_editor]
 
 // Reviews the mutants that survived a mutation-testing run.
 data Options {
@@ -19,6 +24,8 @@ Options is cli.Cli {
 }
 
 fn run(options: Options) {
+  claim if options.status { store.change_ledger never called }
+
   report = store.load_report(options.report.path())
   if not options.status {
     session.review(report, options.verdicts.path(), options.context)

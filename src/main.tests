@@ -195,6 +195,32 @@ test "a file that's damaged during a session isn't overwritten" with scenarios {
   })
 }
 
+test "the status doesn't make a verdicts file" with scenarios {
+  with_tool(() => {
+    expect run_command("report verdicts --status").exit_code == 0 and read_file("verdicts") is none
+  })
+}
+
+test "a verdicts file that can't be trusted is left as it is" with scenarios {
+  with_tool(() => {
+    _ = run_command("report verdicts", input: "e\nk\n")
+    sound = read_file("verdicts") else panic("it was just saved")
+    damaged = each(
+      "",
+      "\{}",
+      sound[..sound.size / 2],
+      sound + sound,
+      sound.replace("killable", "unsure"),
+      sound.replace(`"line": 3`, `"line": 1`).replace("Logic", "Math"),
+      sound.replace(`"notes"`, `"verdicts": [], "notes"`),
+    )
+
+    write_file("verdicts", damaged)
+    expect_refusal("report verdicts", "verdicts: invalid verdicts file: ")
+    expect read_file("verdicts") == damaged
+  })
+}
+
 fn pager(code: Int = 0) -> Script { Script { steps: [:read_to_end], code } }
 
 fn start_on_terminal() -> HostProcess {

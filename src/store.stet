@@ -1,6 +1,6 @@
 // The files of a session: the report, which is only read, and the ledger.
 import io
-import ./ledger { Ledger, Verdict }
+import ./ledger { Ledger, Verdict, keeps_verdicts }
 import ./report { Mutant, Report }
 
 // A file that can't be used. The message names it.
@@ -24,32 +24,79 @@ pub fn load_ledger(path: Path) -> Ledger {
 
 // Saves the file as it is, or makes an empty one. That makes it durable if an earlier session's
 // sync failed, and finds a file that can't be written before any work is put into a verdict.
-pub fn resume_ledger(path: Path) -> Ledger {
-  change_ledger(path, _ => {})
-}
+pub fn resume_ledger(path: Path) -> Ledger { change_ledger(path, :nothing) }
 
 // Returns what's on the disk afterward, which has another verdict for this mutant if another
 // session gave one first.
 pub fn save_verdict(path: Path, mutant: Mutant, verdict: Verdict) -> Ledger {
-  change_ledger(path, (edit ledger) => ledger.judge(mutant, verdict))
+  change_ledger(path, :verdict(mutant, verdict))
 }
 
 pub fn save_note(path: Path, mutant: Mutant, opened: Str, edited: Str) -> Ledger {
-  change_ledger(path, (edit ledger) => ledger.revise_note(mutant, opened, edited))
+  change_ledger(path, :note(mutant, opened, edited))
 }
 
+type Change = nothing | verdict(Mutant, Verdict) | note(Mutant, opened: Text, edited: Text)
+
 // Reads the file again, under a lock, so that what other sessions have saved is kept.
-fn change_ledger(path: Path, change: readonly fn(edit Ledger)) -> Ledger {
+fn change_ledger(path: Path, change: Change) -> Ledger {
+  // It returns only once the file is saved, and returns what was saved.
+  claim if succeeds {
+    io.update returned _ and last rewrite returned saved and identical(result, saved.ledger)
+  }
+
   var ledger = Ledger()
   io.update(path, contents => {
-    ledger = if contents is some(saved) { decode(path, saved) } else { Ledger() }
-    change(edit ledger)
-    ledger.encode().into_bytes()
+    claim if succeeds {
+      last rewrite(_, contents, _) returned next and result == next.text.bytes
+    }
+
+    saved = rewrite(path, contents, change)
+    ledger = saved.ledger
+    saved.text.into_bytes()
   }) catch io.Error(e) {
     fail FileProblem { message: "couldn't save: {e.unquoted()}" }
   }
 
   ledger
+}
+
+data Saved { ledger: Ledger, text: Text }
+
+// Works out what the file should hold next. `contents` is none if it's missing.
+fn rewrite(path: Path, contents: [u8]?, change: Change) -> Saved {
+  // By `ledger.reads_back`, the next session then reads just what this one goes on with.
+  claim if succeeds { result.text == result.ledger.encode() }
+
+  // A damaged file isn't replaced, and a sound one isn't refused.
+  claim succeeds == (contents is not some(had) or Ledger.decode(had) succeeds)
+
+  claim if succeeds {
+    was = if contents is some(had) { Ledger.decode(had) } else { Ledger() }
+    keeps_verdicts(was, result.ledger) and gives_only(change, was, result.ledger)
+  }
+
+  var ledger = if contents is some(saved) { decode(path, saved) } else { Ledger() }
+  match change {
+    :nothing => {}
+    :verdict(mutant, verdict) => ledger.judge(mutant, verdict)
+    :note(mutant, opened, edited) => ledger.revise_note(mutant, opened, edited)
+  }
+
+  Saved { text: ledger.encode(), ledger }
+}
+
+// A mutant that had no verdict has the one that the change gives it, if any.
+spec fn gives_only(change: Change, was: Ledger, now: Ledger) -> Bool {
+  every mutant: Mutant {
+    given: Verdict? = if change is :verdict(judged, verdict) and judged == mutant {
+      verdict
+    } else {
+      none
+    }
+
+    was.verdicts.has(mutant) or now.verdicts.get(mutant) == given
+  }
 }
 
 // A damaged file is never taken for an empty one, since the next save would erase it.
