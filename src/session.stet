@@ -14,6 +14,34 @@ type Session { report: read Report, path: Path, context: Size, ledger: Ledger }
 
 // Returns when the reviewer quits, or no survivor is left.
 pub fn review(report: Report, path: Path, context: Size) {
+  // Each choice is made from what the file held at the latest save.
+  claim before triage.next_mutant(from, verdicts) {
+    identical(from, report)
+      and last store.change_ledger(_, _) returned saved
+      and identical(verdicts, saved.verdicts)
+  }
+
+  // Only the chosen mutant is shown, and a verdict or a note is only saved for that one.
+  claim before page.render(shown, _, _) {
+    last triage.next_mutant returned chosen and chosen == shown
+  }
+
+  claim before store.save_note(_, noted, _, _) {
+    last page.render(shown, _, _) returned _ and shown == noted
+  }
+
+  claim before store.save_verdict(_, judged, verdict) {
+    last page.render(shown, _, _) returned _
+      and shown == judged
+      and last ask.next_action returned answer
+      and answer.name == verdict.name
+  }
+
+  // What it says of a verdict comes from a save that has succeeded.
+  claim before summary.outcome(mutant, verdict, _, ledger) {
+    last store.save_verdict(_, mutant, verdict) returned saved and identical(ledger, saved)
+  }
+
   if report.survivors.is_empty() { return }
 
   var session = Session { report, path, context, ledger: store.resume_ledger(path) }
@@ -51,6 +79,8 @@ fn Session.show(self, mutant: Mutant) {
 }
 
 fn Session.edit_note(edit self, mutant: Mutant) {
+  claim before Console.print(line) { line != "Saved the note." or store.save_note returned _ }
+
   opened = copy @ledger.note(mutant)
   edited = from_editor(opened) else return
   if edited == opened { return Console.print("The note is unchanged.") }

@@ -29,6 +29,8 @@ pub fn resume_ledger(path: Path) -> Ledger { change_ledger(path, :nothing) }
 // Returns what's on the disk afterward, which has another verdict for this mutant if another
 // session gave one first.
 pub fn save_verdict(path: Path, mutant: Mutant, verdict: Verdict) -> Ledger {
+  claim if succeeds { result.verdicts.has(mutant) }
+
   change_ledger(path, :verdict(mutant, verdict))
 }
 
@@ -44,6 +46,8 @@ fn change_ledger(path: Path, change: Change) -> Ledger {
   claim if succeeds {
     io.update returned _ and last rewrite returned saved and identical(result, saved.ledger)
   }
+
+  claim if succeeds and change is :verdict(mutant, _) { result.verdicts.has(mutant) }
 
   var ledger = Ledger()
   io.update(path, contents => {
