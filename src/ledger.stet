@@ -41,6 +41,10 @@ pub fn Ledger.note(self, mutant: Mutant) -> Str { @notes.get(mutant) else "" }
 // opened, both versions are kept. An empty note is removed.
 pub fn Ledger.revise_note(edit self, mutant: Mutant, opened: Str, edited: Str) {
   claim identical(@verdicts, old @verdicts)
+  claim if (old self).note(mutant) == opened { @note(mutant) == edited }
+  claim every other: Mutant {
+    other == mutant or @notes.get(other) == (old @notes).get(other)
+  }
 
   current = copy @note(mutant)
   revised = if current == opened or current == edited {

@@ -34,3 +34,17 @@ test "a note is replaced or removed, but never by someone who hasn't seen it" {
   ledger.revise_note(noted, "ours", "")
   expect ledger == Ledger()
 }
+
+test "when two edit a note at once, neither's text is lost" (
+  opened: Text,
+  first: Text,
+  second: Text,
+) {
+  noted = mutant(1, "Math")
+  var ledger = Ledger()
+  ledger.revise_note(noted, "", opened)
+  ledger.revise_note(noted, opened, first)
+  ledger.revise_note(noted, opened, second)
+  expect ledger.note(noted).contains(second.trim())
+  expect first == opened or ledger.note(noted).contains(first.trim())
+}

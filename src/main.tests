@@ -1,8 +1,8 @@
 // These tests run the real main on a simulated machine.
 import exec { Script }
 import server/scenarios {
-  CommandResult, HostProcess, becomes_true, check_all_or_nothing, read_file, run_command,
-  start_command, write_file,
+  CommandResult, HostProcess, becomes_true, check_all_or_nothing, power_loss, read_file,
+  run_command, start_command, write_file,
 }
 import ./ledger { Ledger, Verdict }
 import ./samples { entry, mutant, report_of }
@@ -360,5 +360,70 @@ test "without a working editor, the review goes on" with scenarios {
     outcome = run_command("{setting} report verdicts", input: "n\nk\n")
     expect outcome.exit_code == 0 and outcome.stderr.contains(message)
     expect saved().verdicts.values() == [:killable] and saved().notes.is_empty()
+  })
+}
+
+fn editor() -> Script { Script { steps: [:sleep(1m)] } }
+
+fn drafts() -> List<Text> {
+  scenarios.main_host().edit_disk(disk => disk.files.keys().filter(name => name.ends_with(".md")))
+}
+
+// Starts a session that's in the editor, where the reviewer has written `text` and will soon exit.
+fn start_note(text: Str) -> HostProcess {
+  (earlier, session) = (drafts(), start_command("EDITOR=editor report verdicts"))
+  session.type_text("n\n")
+  _ = session.wait_for_exit(1s)
+  write_file(drafts().first_where(name => not earlier.has(name)) else panic("no draft"), text)
+  session
+}
+
+test "a note and a verdict that were called saved survive a power cut" with scenarios {
+  with_tool(() => {
+    Exec.register("sh", editor())
+    session = start_note("Is b ever 0?\n")
+    expect becomes_true(2m, () => session.stdout().contains("Saved the note."))
+    is_judged = each(false, true)
+    if is_judged {
+      session.type_text("k\n")
+      expect becomes_true(1s, () => session.stdout().contains("Saved as killable."))
+    }
+
+    power_loss()
+    expect run_command("report verdicts --status").stdout.starts_with(
+      "{if is_judged { "killable  " } else { "unreviewed" }}  a.js:1:3 Math: + -> -\n  | Is b ever 0?\n\n"
+    )
+  })
+}
+
+test "two notes on one mutant are both kept, and so is a verdict given meanwhile" with scenarios {
+  with_tool(() => {
+    Exec.register("sh", editor())
+    (first, second) = (start_note("mine"), start_note("theirs"))
+    _ = run_command("report verdicts", input: "s\n")
+    for session in [first, second] { session.type_text("e\nq\n") }
+    for session in [first, second] {
+      expect session.wait_for_exit(2m) == 0
+      expect session.stdout().contains("Not saved: another session has already said skip.")
+    }
+
+    expect saved().note(mutant(1, "Math")).words().list().sorted() == ["mine", "theirs"]
+    expect saved().verdicts.values() == [:skip]
+  })
+}
+
+test "whatever fails in two sessions, a note that was called saved is kept" with scenarios {
+  with_tool(() => {
+    Exec.register("sh", editor())
+    sessions = [("mine", start_note("mine")), ("theirs", start_note("theirs"))]
+    simulate(() => {
+      for (_, session) in sessions { session.type_text("k\nq\n") }
+      for (_, session) in sessions { expect session.wait_for_exit(1h) is not none }
+    })
+
+    for (text, session) in sessions {
+      is_kept = saved().note(mutant(1, "Math")).contains(text)
+      expect is_kept or not session.stdout().contains("Saved the note.")
+    }
   })
 }

@@ -77,7 +77,9 @@ fn rewrite(path: Path, contents: [u8]?, change: Change) -> Saved {
 
   claim if succeeds {
     was = if contents is some(had) { Ledger.decode(had) } else { Ledger() }
-    keeps_verdicts(was, result.ledger) and gives_only(change, was, result.ledger)
+    keeps_verdicts(was, result.ledger)
+      and gives_only(change, was, result.ledger)
+      and keeps_notes(change, was, result.ledger)
   }
 
   var ledger = if contents is some(saved) { decode(path, saved) } else { Ledger() }
@@ -100,6 +102,14 @@ spec fn gives_only(change: Change, was: Ledger, now: Ledger) -> Bool {
     }
 
     was.verdicts.has(mutant) or now.verdicts.get(mutant) == given
+  }
+}
+
+// No note changes, apart from one that was edited.
+spec fn keeps_notes(change: Change, was: Ledger, now: Ledger) -> Bool {
+  every mutant: Mutant {
+    (change is :note(noted, _, _) and noted == mutant)
+      or now.notes.get(mutant) == was.notes.get(mutant)
   }
 }
 
