@@ -25,6 +25,11 @@ pub fn with_line_feeds(text: Str) -> Text {
 
 // Returns none if the location is backward, or isn't in the source.
 pub fn Source.excerpt(self, location: Location) -> Excerpt? {
+  // The three parts are the location's whole lines, with nothing lost or added.
+  claim if result is some(Excerpt { before, inside, after }) {
+    before + inside + after == @lines[location.start.line - 1..location.end.line].join("\n")
+  }
+
   Location { start, end } = location
   if end < start or start.line < 1 or end.line > @lines.size { return none }
 

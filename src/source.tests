@@ -22,6 +22,29 @@ test "a location that isn't in the source is refused" {
   expect cut("😀", (1, 2), (1, 3)) is none
 }
 
+// A location that's drawn at random is hardly ever in its source, so this builds one that is.
+type Piece = letter | accent | emoji | line_feed | cr_lf
+
+fn spelled(pieces: [Piece]) -> Text {
+  pieces.map(piece => copy ["a", "é", "😀", "\n", "\r\n"][Int(piece)]).join("")
+}
+
+fn position_after(pieces: [Piece]) -> (Int, Int) {
+  lines = pieces.split_where(piece => piece is :line_feed | :cr_lf)
+  (lines.size, 1 + lines[lines.size - 1].sum(piece => if piece is :emoji { 2 } else { 1 }))
+}
+
+test "a location in the source is cut just there" (
+  head: List<Piece>,
+  inside: List<Piece>,
+  tail: List<Piece>,
+) {
+  before = spelled(head.split_where(piece => piece is :line_feed | :cr_lf).last() else [])
+  after = spelled(tail.split_where(piece => piece is :line_feed | :cr_lf)[0])
+  expect cut(spelled(head + inside + tail), position_after(head), position_after(head + inside))
+    == "{before}[{spelled(inside).replace("\r", "")}]{after}"
+}
+
 test "an excerpt is a piece of the source, whatever the location" (text: Text, location: Location) {
   excerpt = Source(text).excerpt(location) else return
   expect with_line_feeds(text).contains(excerpt.before + excerpt.inside + excerpt.after)
