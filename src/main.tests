@@ -327,6 +327,21 @@ test "a terminal that can't draw a menu is asked by lines" with scenarios {
   })
 }
 
+test "a report's control characters are shown the same way everywhere" with scenarios {
+  with_tool(() => {
+    Exec.register("sh", pager())
+    shown = "a    b\u{fffd}c\u{fffd}[2J"
+    write_file("report", report_of([entry(1, "a\tb\nc\u{1b}[2J")]))
+    session = start_command("PAGER=pager report verdicts", has_terminal: true)
+    press(session, "", "Verdict on a.js:1:3 {shown}")
+    expect Exec.stdin_of(0).starts_with("a.js:1:3 {shown}\n")
+    press(session, "k\r", "{shown} is now at")
+
+    // Once with its verdict, and once in the table.
+    expect run_command("report verdicts --status").stdout.count(shown) == 2
+  })
+}
+
 test "a stray Enter only shows the mutant again" with scenarios {
   with_tool(() => {
     Exec.register("sh", pager())

@@ -56,7 +56,7 @@ pub fn review(report: Report, path: Path, context: Size) {
 fn Session.examine(edit self, mutant: Mutant) -> Verdict? {
   @show(mutant)
   loop {
-    match ask.next_action(mutant.title()) {
+    match ask.next_action(page.printable(mutant.title())) {
       :equivalent => return :equivalent
       :killable => return :killable
       :skip => return :skip

@@ -63,7 +63,7 @@ pub fn estimates(survivors: [Mutant], ledger: Ledger) -> Text {
   if survivors.is_empty() { return "The report has no survivors.\n" }
 
   heading: List<Text> = ["Operator", "Equivalent", "Killable", "Skipped", "Left", "Estimate"]
-  cells = [heading] + rows(survivors, ledger)
+  cells = [heading] + rows(survivors, ledger).map(row => row.map(cell => page.printable(cell)))
   unicode.format_table(cells, [:left, :right, :right, :right, :right, :right])
     + "{progress(survivors, ledger)}\n"
 }
