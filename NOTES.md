@@ -21,6 +21,9 @@
 
 ## Other rules
 - Ties go by file name, then location, operator and replacement, whatever the report's order.
+- A location is ordered by its start and then its end, and text by its UTF-8 bytes.
+- A percentage is rounded to a tenth, with halves going up, so it can read 0.0% or 100.0% after
+  about 2,000 verdicts that agree.
 - Only the status `Survived` counts. `NoCoverage` mutants aren't offered.
 - Mutants that make the same change at the same place, by the same operator, are one mutant.
 - A verdict or a note applies to a later report only if the mutant's file, location, operator,

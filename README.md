@@ -13,10 +13,11 @@ The first file is a JSON report as Stryker writes it (mutation-testing-report-sc
 [example/report.json](example/report.json). The second is created if it's missing. `--context 20`
 shows 20 lines on each side of a change, in place of 8.
 
-In the menu, use the arrows or type a first letter, and press Enter. `note` opens a note on the
-mutant in $VISUAL or $EDITOR, and `view again` goes back to $PAGER. Esc quits. **Every verdict is
-final, even a skip.** To take one back, delete its entry from the verdicts file. Without a terminal,
-each line of input is an answer:
+In the menu, use the arrows or type a first letter, and press Enter. If other keys land on a
+verdict, it isn't saved, and you're asked again. `note` opens a note on the mutant in $VISUAL or
+$EDITOR, and `view again` goes back to $PAGER. Esc quits. **Every verdict is final, even a skip.** To
+take one back, delete its entry from the verdicts file. Without a terminal, each line of input is an
+answer:
 
     printf 'killable\nskip\nquit\n' | tmp/survivors example/report.json tmp/verdicts.json
 
@@ -24,20 +25,42 @@ An operator's estimate is (equivalent + 1) / (equivalent + killable + 2), so it 
 [NOTES.md](NOTES.md) has the finer rules, and the open questions.
 
 ## What's proved
-- Adding a verdict or a note never changes or drops an earlier verdict. A mutant's first verdict is
-  recorded as it was given, and a second is ignored.
-- Each estimate is the fraction above, counted from that operator's survivors, and is between 0
-  and 1.
-- The next mutant is unreviewed, has the largest expected change, and is the first in the list of
-  survivors among those that tie. There's none only when every survivor has a verdict.
-- The text that's written for the verdicts file always reads back as the same verdicts and notes.
+Each point ends with where its proof stops.
+
+- **The survivors.** If a report is accepted, the list has every mutant that it marks `Survived`,
+  nothing else, and no repeats. It's in order of file name, location, operator and replacement. That
+  valid reports are accepted, and how line ends and columns are read, is only tested.
+- **The next mutant** is unreviewed, has the largest expected change, and is the first in that order
+  among those that tie. There's none only when every survivor has a verdict. A session chooses from
+  the verdicts that the file held at its latest save, so another session's may have come since.
+- **The estimates.** Every operator with a survivor has one, even with no verdicts or only skips. It's
+  the fraction above, counted from that operator's survivors, and is between 0 and 1. The percentage
+  for its row of the table, and for the line after a verdict, is that fraction to the nearest tenth,
+  from 0.0% to 100.0%. Laying out and printing those lines, and the table's Skipped and Left, are only
+  tested.
+- **The answer.** The menu gives a verdict only if the typed text starts its name, or if there's no
+  text and the last key was an arrow. A session lays out only the mutant that was chosen, and saves a
+  verdict or a note only for that one. The verdict is the latest answer. Working out the text and the
+  last key from the terminal's bytes, and reading answers without a terminal, are only tested.
+- **Saving.** Every save keeps all the verdicts that it read from the file, and all the notes but one
+  that was edited. It adds no verdict but the one that was given, and ignores a mutant's second. A file
+  that can't be read as verdicts isn't replaced, and what's written always reads back the same. A
+  verdict or a note is called saved only after its save has succeeded. `--status` never saves. Apart
+  from your pager and editor, and the editor's draft, nothing else writes a file. That the disk keeps
+  what was saved, and that sessions take turns, is only tested.
+
+## What's checked at run time
+- Expected changes are compared in 128 bits. An overflow would stop the program, and not choose the
+  wrong mutant. That takes over 30 million verdicts on one operator.
+- That a location's columns cut its lines between characters.
 
 ## What's only tested
-- Reading a report and putting its survivors in order, the page, the menu, notes, and what's
-  printed, including the rounding of percentages.
-- That the session saves each answer for the mutant that it showed, and that a resumed session goes
-  on as an unbroken one would.
-- That a saved verdict survives kills, power cuts, a failing disk and a second session, on a
-  simulated machine.
+- The page, the pager, the editor and `--status`'s list, and how control characters are shown.
+- That each choice in the menu can be picked, on a simulated terminal and a real one.
+- That every verdict is saved before the next question, and that a resumed session goes on as an
+  unbroken one would.
+- That a verdict follows its change into a new report, and no other.
+- That a saved verdict or note survives kills, power cuts, a failing disk and a second session, on a
+  simulated machine, and that two edits of a note at once are both kept.
 - A review of 100,000 survivors, against an exact model. Each verdict rewrites the whole file, which
   takes about a third of a second at that size.
