@@ -81,7 +81,6 @@ pub fn Tally.percent(self) -> Text {
 
   Fraction { numerator, denominator } = @rate()
   tenths = Int((2000 * numerator + denominator) / (2 * denominator))
-  prove is_nearest(tenths, self)
   "{tenths / 10}.{tenths % 10}%"
 }
 

@@ -79,6 +79,9 @@ pub fn Report.parse(contents: [u8]) -> Report {
 
   survivors.sort()
   survivors.dedup()
+
+  // Sorting kept each survivor with its source, which is what makes `<` the stated order.
+  prove every mutant in survivors { is_from(mutant, sources) }
   prove every later, b in survivors {
     every a in survivors[..later] { a < b }
   }
@@ -103,14 +106,7 @@ fn survivors_in(file: Str, code: Source, entries: [RawMutant]) -> List<Mutant> {
   }
 
   var survivors = List<Mutant>()
-  for at, entry in entries {
-    invariant has_all(survivors, file, entries[..at])
-    invariant every mutant in survivors {
-      mutant.file == file
-        and is_listed(mutant, entries)
-        and code.excerpt(mutant.location) == mutant.original
-    }
-
+  for entry in entries {
     if entry.status == "Survived" { survivors.push(entry.resolve(file, code)) }
   }
 

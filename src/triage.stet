@@ -79,6 +79,7 @@ fn next(survivors: [Mutant], verdicts: Map<Mutant, Verdict>) -> Size? {
   by_operator = tallies(survivors, verdicts)
   var best: Size? = none
   for at, mutant in survivors {
+    // It's the best of those seen so far.
     invariant is_best(best, survivors[..at], verdicts, by_operator)
 
     if verdicts.has(mutant) { continue }
