@@ -327,6 +327,15 @@ test "a terminal that can't draw a menu is asked by lines" with scenarios {
   })
 }
 
+test "the menu doesn't ask about a change that went to a file" with scenarios {
+  with_tool(() => {
+    session = start_command("report verdicts", has_piped_output: true, has_terminal: true)
+    expect becomes_true(1s, () => session.stdout().contains("+ a - b"))
+    _ = session.wait_for_exit(1s)
+    expect not session.terminal_output().contains("Verdict")
+  })
+}
+
 test "a report's control characters are shown the same way everywhere" with scenarios {
   with_tool(() => {
     Exec.register("sh", pager())
