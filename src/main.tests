@@ -336,6 +336,22 @@ test "the menu doesn't ask about a change that went to a file" with scenarios {
   })
 }
 
+test "however the streams are connected, a question comes after its change" with scenarios {
+  with_tool(() => {
+    session = start_command(
+      "PAGER= TERM={each("xterm", "dumb")} report verdicts",
+      piped_input: if each(false, true) { "".bytes } else { none },
+      has_piped_output: each(false, true),
+      has_terminal: each(false, true),
+    )
+
+    _ = session.wait_for_exit(1s)
+    asked = [session.stdout(), session.terminal_output()].filter(shown => shown.contains("Verdict"))
+    expect not asked.is_empty()
+    for shown in asked { expect shown.cut_text("Verdict").0.contains("+ a - b") }
+  })
+}
+
 test "a report's control characters are shown the same way everywhere" with scenarios {
   with_tool(() => {
     Exec.register("sh", pager())
