@@ -18,7 +18,8 @@ pub table Action | letter: Str | label: Str {
 // Asks by a menu on a terminal, and otherwise by plain lines. `title` names the mutant, since a
 // pager may have cleared it from the screen.
 pub fn next_action(title: Str) -> Action {
-  if not Terminal.is_terminal(:input) { return from_lines() }
+  // The change went to standard output, so the question has to be asked there.
+  if not (Terminal.is_terminal(:input) and Terminal.is_terminal(:output)) { return from_lines() }
 
   from_menu(title) catch e {
     match e {
