@@ -318,6 +318,16 @@ test "two letters give a verdict only if they start its name" with scenarios {
   })
 }
 
+test "an answer that's given twice doesn't judge the next mutant too" with scenarios {
+  with_tool(() => {
+    Exec.register("sh", pager())
+    session = start_on_terminal()
+    press(session, "k\rk\r", "Verdict on a.js:3:3 Logic")
+    _ = session.wait_for_exit(1s)
+    expect saved().verdicts.keys() == [mutant(1, "Math")]
+  })
+}
+
 test "a terminal that can't draw a menu is asked by lines" with scenarios {
   with_tool(() => {
     session = start_command("TERM=dumb report verdicts", has_terminal: true)
