@@ -328,6 +328,57 @@ test "an answer that's given twice doesn't judge the next mutant too" with scena
   })
 }
 
+table Key | sent: Str {
+  e       | "e"
+  k       | "k"
+  s       | "s"
+  arrow   | down
+  enter   | "\r"
+}
+
+test "what's typed before a question doesn't answer it" (early: [Key; 4], is_dumb: Bool)
+    with scenarios {
+  with_tool(() => {
+    Exec.register("sh", Script { steps: [:read_to_end, :sleep(500ms)] })
+    kind = if is_dumb { "dumb" } else { "xterm" }
+    session = start_command("TERM={kind} PAGER=pager report verdicts", has_terminal: true)
+    keys = early.map(key => copy key.sent).join("") + "\r"
+
+    // First while it's starting or paging, and then right after a real answer.
+    session.type_text(keys)
+    _ = session.wait_for_exit(1s)
+    expect saved() == Ledger()
+    session.type_text("s\r{keys}")
+    _ = session.wait_for_exit(1s)
+    expect saved().verdicts.values() == [:skip]
+    press(session, "k\r", "Saved as killable.")
+  })
+}
+
+test "the end of a word that was begun early isn't taken for an answer" with scenarios {
+  with_tool(() => {
+    session =
+      start_command("TERM={each("xterm", "dumb")} PAGER= report verdicts", has_terminal: true)
+    press(session, "", "Verdict")
+    session.type_text("s\r{each("not", "killabl")}")
+    _ = session.wait_for_exit(1s)
+    session.type_text("e\r")
+    _ = session.wait_for_exit(1s)
+    expect not saved().verdicts.values().has(:equivalent)
+    press(session, "k\r", "Saved as killable.")
+  })
+}
+
+test "an input that ends before the question is a quit" with scenarios {
+  with_tool(() => {
+    Exec.register("sh", Script { steps: [:read_to_end, :sleep(500ms)] })
+    session = start_command("PAGER=pager report verdicts", has_terminal: true)
+    session.type_text(each("", "k", "k\r"))
+    session.close_input()
+    expect session.wait_for_exit(1m) == 0 and saved() == Ledger()
+  })
+}
+
 test "a terminal that can't draw a menu is asked by lines" with scenarios {
   with_tool(() => {
     session = start_command("TERM=dumb report verdicts", has_terminal: true)
