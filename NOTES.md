@@ -34,6 +34,8 @@
 - A verdicts file that's damaged, empty or has two verdicts for a mutant is refused and left alone.
 - The menu takes a verdict only if what's typed is the start of its name, or if nothing is typed and
   the last key before Enter was Up or Down. If other keys land on one, it saves nothing and asks again.
+- On a terminal, an answer that's entered before its question is ignored, and I'm told so. If only
+  part of one is ignored, I'm asked to press Enter. Answers from a pipe or a file all count.
 - Several sessions may share a verdicts file. The first verdict on a mutant stands, and a session
   that gives a different one is told so. If two edit a note at once, both versions are kept.
 - A note can be written until its mutant has a verdict. It's saved as the editor closes, and an

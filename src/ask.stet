@@ -2,6 +2,7 @@
 import io
 import screen_io
 import system
+import tasks
 import terminal
 import extra/prompt
 import ./keys
@@ -18,8 +19,11 @@ pub table Action | letter: Str | label: Str {
 // Asks by a menu on a terminal, and otherwise by plain lines. `title` names the mutant, since a
 // pager may have cleared it from the screen.
 pub fn next_action(title: Str) -> Action {
+  if not Terminal.is_terminal(:input) { return from_lines() }
+  if not drop_early_answers() { return :quit }
+
   // The change went to standard output, so the question has to be asked there.
-  if not (Terminal.is_terminal(:input) and Terminal.is_terminal(:output)) { return from_lines() }
+  if not Terminal.is_terminal(:output) { return from_lines() }
 
   from_menu(title) catch e {
     match e {
@@ -28,6 +32,29 @@ pub fn next_action(title: Str) -> Action {
       system.FsError(reason) => fail reason
     }
   }
+}
+
+// What's waiting in the terminal was meant for the pager or the last mutant, and not for this one.
+// Returns false if the input has ended.
+fn drop_early_answers() -> Bool {
+  var early = List<u8>()
+  loop {
+    match tasks.limit_waits(10ms, () => Stdin.read(4096)) {
+      :ok(bytes) => early.extend(bytes)
+      :timed_out | :canceled => break
+      :closed | :malformed => return false
+      :failed(reason) => fail reason
+    }
+  }
+
+  if early.trim().is_empty() { return true }
+
+  Console.print("Ignored what was typed before the question.")
+  if early.last() is some('\r' | '\n') { return true }
+
+  // The rest of a word has to go too, or the end of "note" would mean "equivalent".
+  Console.print("Press Enter to go on.")
+  io.read_stdin_line(system.no_limit) is not none
 }
 
 // A verdict is final, so this asks again if the menu lands on one that the reviewer didn't pick.

@@ -40,7 +40,8 @@ for keys in b"qn", b" ", b"k" + BACKSPACE:
     press(keys + b"\r", b"Nothing was saved.", MENU)
     assert saved() == [], keys
 
-press(b"k\r", b"Saved as killable.", MENU)
+# The second answer comes before its question.
+press(b"k\re\r", b"Saved as killable.", b"Ignored what was typed", MENU)
 press(UP + UP + b"\r", b"Saved as skip.", MENU)
 press(b"q\r", b"Reviewed 2 of 6 survivors.")
 assert os.waitpid(child, 0)[1] == 0
