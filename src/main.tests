@@ -195,6 +195,24 @@ test "a file that's damaged during a session isn't overwritten" with scenarios {
   })
 }
 
+fn remove_verdicts() {
+  scenarios.main_host()
+    .edit_disk(disk => disk.files.retain((name, _) => not name.ends_with("verdicts")))
+  expect read_file("verdicts") is none
+}
+
+test "a file that's removed during a session gets its verdicts back" with scenarios {
+  with_tool(() => {
+    session = start_command("report verdicts")
+    session.type_text("k\n")
+    expect becomes_true(1s, () => session.stdout().count(question) == 2)
+    remove_verdicts()
+    session.type_text("e\nq\n")
+    expect session.wait_for_exit(1s) == 0
+    expect saved().verdicts.values() == [:killable, :equivalent]
+  })
+}
+
 test "the status doesn't make a verdicts file" with scenarios {
   with_tool(() => {
     expect run_command("report verdicts --status").exit_code == 0 and read_file("verdicts") is none
