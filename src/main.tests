@@ -497,6 +497,26 @@ fn start_note(text: Str) -> HostProcess {
   session
 }
 
+test "whenever the file is removed, a session goes on as if it hadn't been" (
+  steps: [(Verdict, Bool); 3],
+) with scenarios {
+  with_tool(() => {
+    Exec.register("sh", editor())
+    session = start_note("mine")
+    if each(false, true) { remove_verdicts() }
+    expect becomes_true(2m, () => session.stdout().contains("Saved the note."))
+    for (verdict, is_removed) in steps {
+      if is_removed { remove_verdicts() }
+      session.type_text("{verdict.name}\n")
+      _ = session.wait_for_exit(1s)
+    }
+
+    expect session.exit_code() == 0
+    expect saved().verdicts.values() == steps.map(step => step.0)
+    expect saved().note(mutant(1, "Math")) == "mine"
+  })
+}
+
 test "a note and a verdict that were called saved survive a power cut" with scenarios {
   with_tool(() => {
     Exec.register("sh", editor())
