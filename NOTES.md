@@ -32,6 +32,8 @@
 - A report is refused if a survivor has no replacement, or its location isn't in its source. Columns
   count UTF-16 code units.
 - A verdicts file that's damaged, empty or has two verdicts for a mutant is refused and left alone.
+- If the verdicts file is removed during a session, the session's next save makes it again, with all
+  that it held at that session's last save.
 - The menu takes a verdict only if what's typed is the start of its name, or if nothing is typed and
   the last key before Enter was Up or Down. If other keys land on one, it saves nothing and asks again.
 - On a terminal, an answer that's entered before its question is ignored, and I'm told so. If only

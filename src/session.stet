@@ -17,7 +17,7 @@ pub fn review(report: Report, path: Path, context: Size) {
   // Each choice is made from what the file held at the latest save.
   claim before triage.next_mutant(from, verdicts) {
     identical(from, report)
-      and last store.change_ledger(_, _) returned saved
+      and last store.change_ledger(_, _, _) returned saved
       and identical(verdicts, saved.verdicts)
   }
 
@@ -26,11 +26,11 @@ pub fn review(report: Report, path: Path, context: Size) {
     last triage.next_mutant returned chosen and chosen == shown
   }
 
-  claim before store.save_note(_, noted, _, _) {
+  claim before store.save_note(_, _, noted, _, _) {
     last page.render(shown, _, _) returned _ and shown == noted
   }
 
-  claim before store.save_verdict(_, judged, verdict) {
+  claim before store.save_verdict(_, _, judged, verdict) {
     last page.render(shown, _, _) returned _
       and shown == judged
       and last ask.next_action returned answer
@@ -39,7 +39,7 @@ pub fn review(report: Report, path: Path, context: Size) {
 
   // What it says of a verdict comes from a save that has succeeded.
   claim before summary.outcome(mutant, verdict, _, ledger) {
-    last store.save_verdict(_, mutant, verdict) returned saved and identical(ledger, saved)
+    last store.save_verdict(_, _, mutant, verdict) returned saved and identical(ledger, saved)
   }
 
   if report.survivors.is_empty() { return }
@@ -85,7 +85,7 @@ fn Session.edit_note(edit self, mutant: Mutant) {
   edited = from_editor(opened) else return
   if edited == opened { return Console.print("The note is unchanged.") }
 
-  @ledger = store.save_note(@path, mutant, opened, edited) catch e {
+  @ledger = store.save_note(@path, @ledger, mutant, opened, edited) catch e {
     // The editor's file is gone, so this is the only copy.
     Console.print("This note may not have been saved:\n{page.note(edited)}")
     fail e
@@ -119,6 +119,6 @@ fn from_editor(note: Str) -> Text? {
 fn Session.record(edit self, mutant: Mutant, verdict: Verdict) {
   proved require @report.survivors.has(mutant)
 
-  @ledger = store.save_verdict(@path, mutant, verdict)
+  @ledger = store.save_verdict(@path, @ledger, mutant, verdict)
   Console.print("{summary.outcome(mutant, verdict, @report.survivors, @ledger)}\n")
 }

@@ -24,24 +24,25 @@ pub fn load_ledger(path: Path) -> Ledger {
 
 // Saves the file as it is, or makes an empty one. That makes it durable if an earlier session's
 // sync failed, and finds a file that can't be written before any work is put into a verdict.
-pub fn resume_ledger(path: Path) -> Ledger { change_ledger(path, :nothing) }
+pub fn resume_ledger(path: Path) -> Ledger { change_ledger(path, Ledger(), :nothing) }
 
 // Returns what's on the disk afterward, which has another verdict for this mutant if another
 // session gave one first.
-pub fn save_verdict(path: Path, mutant: Mutant, verdict: Verdict) -> Ledger {
+pub fn save_verdict(path: Path, known: Ledger, mutant: Mutant, verdict: Verdict) -> Ledger {
   claim if succeeds { result.verdicts.has(mutant) }
 
-  change_ledger(path, :verdict(mutant, verdict))
+  change_ledger(path, known, :verdict(mutant, verdict))
 }
 
-pub fn save_note(path: Path, mutant: Mutant, opened: Str, edited: Str) -> Ledger {
-  change_ledger(path, :note(mutant, opened, edited))
+pub fn save_note(path: Path, known: Ledger, mutant: Mutant, opened: Str, edited: Str) -> Ledger {
+  change_ledger(path, known, :note(mutant, opened, edited))
 }
 
 type Change = nothing | verdict(Mutant, Verdict) | note(Mutant, opened: Text, edited: Text)
 
-// Reads the file again, under a lock, so that what other sessions have saved is kept.
-fn change_ledger(path: Path, change: Change) -> Ledger {
+// Reads the file again, under a lock, so that what other sessions have saved is kept. `known` is
+// what the file last held, and stands in for it if it has been removed since.
+fn change_ledger(path: Path, known: Ledger, change: Change) -> Ledger {
   // It returns only once the file is saved, and returns what was saved.
   claim if succeeds {
     io.update returned _ and last rewrite returned saved and identical(result, saved.ledger)
@@ -52,10 +53,10 @@ fn change_ledger(path: Path, change: Change) -> Ledger {
   var ledger = Ledger()
   io.update(path, contents => {
     claim if succeeds {
-      last rewrite(_, contents, _) returned next and result == next.text.bytes
+      last rewrite(_, contents, _, _) returned next and result == next.text.bytes
     }
 
-    saved = rewrite(path, contents, change)
+    saved = rewrite(path, contents, known, change)
     ledger = saved.ledger
     saved.text.into_bytes()
   }) catch io.Error(e) {
@@ -68,7 +69,7 @@ fn change_ledger(path: Path, change: Change) -> Ledger {
 data Saved { ledger: Ledger, text: Text }
 
 // Works out what the file should hold next. `contents` is none if it's missing.
-fn rewrite(path: Path, contents: [u8]?, change: Change) -> Saved {
+fn rewrite(path: Path, contents: [u8]?, known: Ledger, change: Change) -> Saved {
   // By `ledger.reads_back`, the next session then reads just what this one goes on with.
   claim if succeeds { result.text == result.ledger.encode() }
 
@@ -76,13 +77,13 @@ fn rewrite(path: Path, contents: [u8]?, change: Change) -> Saved {
   claim succeeds == (contents is not some(had) or Ledger.decode(had) succeeds)
 
   claim if succeeds {
-    was = if contents is some(had) { Ledger.decode(had) } else { Ledger() }
+    was = if contents is some(had) { Ledger.decode(had) } else { known }
     keeps_verdicts(was, result.ledger)
       and gives_only(change, was, result.ledger)
       and keeps_notes(change, was, result.ledger)
   }
 
-  var ledger = if contents is some(saved) { decode(path, saved) } else { Ledger() }
+  var ledger = if contents is some(saved) { decode(path, saved) } else { copy known }
   match change {
     :nothing => {}
     :verdict(mutant, verdict) => ledger.judge(mutant, verdict)
