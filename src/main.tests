@@ -497,6 +497,15 @@ fn start_note(text: Str) -> HostProcess {
   session
 }
 
+test "a note that starts with indented code keeps its shape" with scenarios {
+  with_tool(() => {
+    Exec.register("sh", editor())
+    session = start_note("    a = 1\n    b = 0\n")
+    expect becomes_true(2m, () => session.stdout().contains("Saved the note."))
+    expect saved().note(mutant(1, "Math")) == "    a = 1\n    b = 0"
+  })
+}
+
 test "whenever the file is removed, a session goes on as if it hadn't been" (
   steps: [(Verdict, Bool); 3],
 ) with scenarios {
