@@ -45,6 +45,6 @@ test "when two edit a note at once, neither's text is lost" (
   ledger.revise_note(noted, "", opened)
   ledger.revise_note(noted, opened, first)
   ledger.revise_note(noted, opened, second)
-  expect ledger.note(noted).contains(second.trim())
-  expect first == opened or ledger.note(noted).contains(first.trim())
+  expect ledger.note(noted).contains(second)
+  expect first == opened or ledger.note(noted).contains(first)
 }

@@ -506,6 +506,26 @@ test "a note that starts with indented code keeps its shape" with scenarios {
   })
 }
 
+table Piece | written: Str {
+  space     | " "
+  tab       | "\t"
+  line_feed | "\n"
+  accent    | "é"
+}
+
+test "notes are saved as they were written, but for blanks at the end" (pieces: [Piece; 3])
+    with scenarios {
+  with_tool(() => {
+    Exec.register("sh", editor())
+    start = pieces.map(piece => copy piece.written).join("")
+    first = start_note("{start}mine\n \n")
+    _ = first.wait_for_exit(10s)
+    second = start_note("{start}theirs\n")
+    expect becomes_true(2m, () => second.stdout().contains("Saved the note."))
+    expect saved().note(mutant(1, "Math")) == "{start}mine\n\n{start}theirs"
+  })
+}
+
 test "whenever the file is removed, a session goes on as if it hadn't been" (
   steps: [(Verdict, Bool); 3],
 ) with scenarios {
