@@ -40,8 +40,8 @@
   part of one is ignored, I'm asked to press Enter. Answers from a pipe or a file all count.
 - Several sessions may share a verdicts file. The first verdict on a mutant stands, and a session
   that gives a different one is told so. If two edit a note at once, both versions are kept.
-- A note can be written until its mutant has a verdict. It's saved as the editor closes, and an
-  empty one is removed. If the save fails, the note is printed.
+- A note can be written until its mutant has a verdict. It's saved as the editor closes, without
+  the blanks at its end, and an empty one is removed. If the save fails, the note is printed.
 - If the pager fails, the change is printed. If the editor fails, the review goes on.
 - Control characters in a report or a note are shown as U+FFFD, and a tab as four spaces.
 - The exit code is 0 after a quit, 1 if a file can't be read or saved, and 2 for a wrong command line.

@@ -47,10 +47,12 @@ pub fn Ledger.revise_note(edit self, mutant: Mutant, opened: Str, edited: Str) {
   }
 
   current = copy @note(mutant)
-  revised = if current == opened or current == edited {
+  revised = if current == opened or current == edited or current.is_empty() {
     copy edited
+  } else if edited.is_empty() {
+    current
   } else {
-    copy "{current}\n\n{edited}".trim()
+    "{current}\n\n{edited}"
   }
 
   if revised.is_empty() { _ = @notes.swap_remove(mutant) } else { @notes[mutant] = revised }

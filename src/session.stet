@@ -106,7 +106,7 @@ fn from_editor(note: Str) -> Text? {
   }
 
   match outcome {
-    :saved(text) => return text.trim()
+    :saved(text) => return text.trim_end()
     :no_editor => Log.line("survivors: set VISUAL or EDITOR to write a note")
     :failed(_) => Log.line("survivors: the editor failed, so the note is unchanged")
     :draft_left(draft, _) =>
