@@ -28,8 +28,9 @@ An operator's estimate is (equivalent + 1) / (equivalent + killable + 2), so it 
 Each point ends with where its proof stops.
 
 - **The survivors.** If a report is accepted, the list has every mutant that it marks `Survived`,
-  nothing else, and no repeats. It's in order of file name, location, operator and replacement. That
-  valid reports are accepted, and how line ends and columns are read, is only tested.
+  nothing else, and no repeats. It's in order of file name, location, operator and replacement, and
+  each one's lines come from the source that the report gives. That valid reports are accepted, and
+  how line ends and columns are read, is only tested.
 - **The next mutant** is unreviewed, has the largest expected change, and is the first in that order
   among those that tie. There's none only when every survivor has a verdict. A session chooses from
   the verdicts that the file held at its latest save, so another session's may have come since.
@@ -39,15 +40,18 @@ Each point ends with where its proof stops.
   from 0.0% to 100.0%. Laying out and printing those lines, and the table's Skipped and Left, are only
   tested.
 - **The answer.** The menu gives a verdict only if the typed text starts its name, or if there's no
-  text and the last key was an arrow. A session lays out only the mutant that was chosen, and saves a
-  verdict or a note only for that one. The verdict is the latest answer. Working out the text and the
-  last key from the terminal's bytes, and reading answers without a terminal, are only tested.
+  text and the last key was an arrow. A session lays out only the mutant that was chosen, in its own
+  file's source, and saves a verdict or a note only for that one. The verdict is the latest answer,
+  and the note is the editor's latest text. Working out the text and the last key from the terminal's
+  bytes, reading answers by lines and getting the text from the editor are only tested.
 - **Saving.** Every save keeps all the verdicts that it read from the file, and all the notes but one
-  that was edited. It adds no verdict but the one that was given, and ignores a mutant's second. A file
-  that can't be read as verdicts isn't replaced, and what's written always reads back the same. A
-  verdict or a note is called saved only after its save has succeeded. `--status` never saves. Apart
-  from your pager and editor, and the editor's draft, nothing else writes a file. That the disk keeps
-  what was saved, and that sessions take turns, is only tested.
+  that was edited. If the file is missing, it keeps those that the session holds. It adds no verdict
+  but the one that was given, and ignores a mutant's second. An edited note gets the new text, and
+  keeps the file's too if that changed meanwhile. A file that can't be read as verdicts isn't
+  replaced, and what's written always reads back the same. A verdict or a note is called saved only
+  after its save has succeeded. `--status` never saves. Apart from your pager and editor, and the
+  editor's draft, nothing else writes a file. That a save goes to the file that you named, that the
+  disk keeps it and that sessions take turns is only tested.
 
 ## What's checked at run time
 - Expected changes are compared in 128 bits. An overflow would stop the program, and not choose the

@@ -41,7 +41,7 @@ pub fn Ledger.note(self, mutant: Mutant) -> Str { @notes.get(mutant) else "" }
 // opened, both versions are kept. An empty note is removed.
 pub fn Ledger.revise_note(edit self, mutant: Mutant, opened: Str, edited: Str) {
   claim identical(@verdicts, old @verdicts)
-  claim if (old self).note(mutant) == opened { @note(mutant) == edited }
+  claim is_revision((old self).note(mutant), opened, edited, @note(mutant))
   claim every other: Mutant {
     other == mutant or @notes.get(other) == (old @notes).get(other)
   }
@@ -56,6 +56,11 @@ pub fn Ledger.revise_note(edit self, mutant: Mutant, opened: Str, edited: Str) {
   }
 
   if revised.is_empty() { _ = @notes.swap_remove(mutant) } else { @notes[mutant] = revised }
+}
+
+// The edit is in the note, and so is whatever the editor didn't see.
+pub spec fn is_revision(was: Str, opened: Str, edited: Str, now: Str) -> Bool {
+  if was == opened { now == edited } else { now.starts_with(was) and now.ends_with(edited) }
 }
 
 pub fn Ledger.encode(self) -> Text { json.pretty(json.encode(self)) + "\n" }

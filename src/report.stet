@@ -61,6 +61,12 @@ pub fn Report.parse(contents: [u8]) -> Report {
       and (every mutant in result.survivors { is_reported(mutant, raw) })
   }
 
+  // Each file's source is the one that the report gives for it.
+  claim if succeeds {
+    json.decode<RawReport>(contents) returns raw
+      and every file, code in result.sources { is_source(file, code, raw) }
+  }
+
   raw = json.decode<RawReport>(contents) catch e { fail InvalidReport { reason: "{e}" } }
   var survivors = List<Mutant>(), sources = Map<Text, Source>()
   for file, listed in raw.files {
@@ -71,6 +77,8 @@ pub fn Report.parse(contents: [u8]) -> Report {
     invariant every mutant in survivors {
       is_reported(mutant, raw) and is_from(mutant, sources) and not _rest.has(mutant.file)
     }
+
+    invariant every name, code in sources { is_source(name, code, raw) }
 
     code = Source(listed.source)
     survivors.append(survivors_in(file, code, listed.mutants))
@@ -122,6 +130,10 @@ spec fn has_all(survivors: [Mutant], file: Str, entries: [RawMutant]) -> Bool {
 
 spec fn is_reported(mutant: Mutant, raw: RawReport) -> Bool {
   raw.files.get(mutant.file) is some(listed) and is_listed(mutant, listed.mutants)
+}
+
+spec fn is_source(file: Str, code: Source, raw: RawReport) -> Bool {
+  raw.files.get(file) is some(listed) and code == Source(listed.source)
 }
 
 spec fn is_listed(mutant: Mutant, entries: [RawMutant]) -> Bool {

@@ -22,8 +22,10 @@ pub fn review(report: Report, path: Path, context: Size) {
   }
 
   // Only the chosen mutant is shown, and a verdict or a note is only saved for that one.
-  claim before page.render(shown, _, _) {
-    last triage.next_mutant returned chosen and chosen == shown
+  claim before page.render(shown, code, _) {
+    last triage.next_mutant returned chosen
+      and chosen == shown
+      and identical(code, report.sources[shown.file])
   }
 
   claim before store.save_note(_, _, noted, _, _) {
@@ -80,6 +82,9 @@ fn Session.show(self, mutant: Mutant) {
 
 fn Session.edit_note(edit self, mutant: Mutant) {
   claim before Console.print(line) { line != "Saved the note." or store.save_note returned _ }
+  claim before store.save_note(_, known, _, opened, edited) {
+    identical(known, old @ledger) and last from_editor(opened) returned text and text == edited
+  }
 
   opened = copy @ledger.note(mutant)
   edited = from_editor(opened) else return
@@ -118,6 +123,7 @@ fn from_editor(note: Str) -> Text? {
 
 fn Session.record(edit self, mutant: Mutant, verdict: Verdict) {
   proved require @report.survivors.has(mutant)
+  claim before store.save_verdict(_, known, _, _) { identical(known, old @ledger) }
 
   @ledger = store.save_verdict(@path, @ledger, mutant, verdict)
   Console.print("{summary.outcome(mutant, verdict, @report.survivors, @ledger)}\n")

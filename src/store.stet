@@ -1,6 +1,6 @@
 // The files of a session: the report, which is only read, and the ledger.
 import io
-import ./ledger { Ledger, Verdict, keeps_verdicts }
+import ./ledger { Ledger, Verdict, is_revision, keeps_verdicts }
 import ./report { Mutant, Report }
 
 // A file that can't be used. The message names it.
@@ -24,17 +24,29 @@ pub fn load_ledger(path: Path) -> Ledger {
 
 // Saves the file as it is, or makes an empty one. That makes it durable if an earlier session's
 // sync failed, and finds a file that can't be written before any work is put into a verdict.
-pub fn resume_ledger(path: Path) -> Ledger { change_ledger(path, Ledger(), :nothing) }
+pub fn resume_ledger(path: Path) -> Ledger {
+  claim before rewrite(_, _, _, change) { change is :nothing }
+
+  change_ledger(path, Ledger(), :nothing)
+}
 
 // Returns what's on the disk afterward, which has another verdict for this mutant if another
 // session gave one first.
 pub fn save_verdict(path: Path, known: Ledger, mutant: Mutant, verdict: Verdict) -> Ledger {
   claim if succeeds { result.verdicts.has(mutant) }
+  claim before rewrite(_, _, from, change) {
+    identical(from, known) and change == :verdict(mutant, verdict)
+  }
 
   change_ledger(path, known, :verdict(mutant, verdict))
 }
 
 pub fn save_note(path: Path, known: Ledger, mutant: Mutant, opened: Str, edited: Str) -> Ledger {
+  claim if succeeds { change_ledger returned _ }
+  claim before rewrite(_, _, from, change) {
+    identical(from, known) and change == :note(mutant, opened, edited)
+  }
+
   change_ledger(path, known, :note(mutant, opened, edited))
 }
 
@@ -81,6 +93,7 @@ fn rewrite(path: Path, contents: [u8]?, known: Ledger, change: Change) -> Saved 
     keeps_verdicts(was, result.ledger)
       and gives_only(change, was, result.ledger)
       and keeps_notes(change, was, result.ledger)
+      and writes_note(change, was, result.ledger)
   }
 
   var ledger = if contents is some(saved) { decode(path, saved) } else { copy known }
@@ -112,6 +125,11 @@ spec fn keeps_notes(change: Change, was: Ledger, now: Ledger) -> Bool {
     (change is :note(noted, _, _) and noted == mutant)
       or now.notes.get(mutant) == was.notes.get(mutant)
   }
+}
+
+spec fn writes_note(change: Change, was: Ledger, now: Ledger) -> Bool {
+  :note(mutant, opened, edited) = change else return true
+  is_revision(was.note(mutant), opened, edited, now.note(mutant))
 }
 
 // A damaged file is never taken for an empty one, since the next save would erase it.
