@@ -9,6 +9,18 @@
   down, taking the estimate as the chance of "equivalent". So one operator's mutants all tie.
 - **Which input?** SPEC.md names no format. It's the JSON report of the Stryker tools
   (mutation-testing-report-schema), which holds both the mutants and their source.
+- **Should a verdict outlive an edit to its file?** SPEC.md doesn't speak of a second report. Today it
+  does, if the mutant's place and own lines are the same. So if an edit puts another function's
+  `return true;` on that line, its mutant inherits the verdict unseen, against rule 6. The alternative
+  is to match the whole file's source, so that any edit makes all of that file's verdicts lapse. Saved
+  verdicts don't hold enough for that, so they'd lapse once too.
+- **Do very long lines matter?** SPEC.md gives no sizes. Each survivor holds a copy of its own lines,
+  in memory and in the verdicts file. 2,000 survivors on one line of 24 KB take 55 MB, and 16,000 on
+  one of 190 KB take 3 GB. The alternative is to keep a hash of the lines, which changes the verdicts
+  file's format, and is best decided with the question above.
+- **Should a wrong answer in a pipe stop the session?** Today it's asked again, as a person would be.
+  So after a typo in a list of answers, the rest go to other mutants than were meant. The alternative
+  is to exit with 1, which would also stop a program that answers as it reads.
 
 ## Rules that must always hold
 1. No mutant gets two verdicts, and a verdict that I gave is never changed or dropped.
@@ -30,7 +42,7 @@
   replacement and own lines are the same. Others stay in the file, but aren't listed or counted.
   An edit elsewhere in the code doesn't make a verdict lapse, unless it moves the mutant.
 - A report is refused if a survivor has no replacement, or its location isn't in its source. Columns
-  count UTF-16 code units.
+  count UTF-16 code units. Lines end as in JavaScript, so U+0085 doesn't end one, though it does in C#.
 - A verdicts file that's damaged, empty or has two verdicts for a mutant is refused and left alone.
 - If the verdicts file is removed during a session, the session's next save makes it again, with all
   that it held at that session's last save.
@@ -43,5 +55,7 @@
 - A note can be written until its mutant has a verdict. It's saved as the editor closes, without
   the blanks at its end, and an empty one is removed. If the save fails, the note is printed.
 - If the pager fails, the change is printed. If the editor fails, the review goes on.
+- The editor shares the program's input, so it may read answers that come from a pipe.
 - Control characters in a report or a note are shown as U+FFFD, and a tab as four spaces.
 - The exit code is 0 after a quit, 1 if a file can't be read or saved, and 2 for a wrong command line.
+  If the output's pipe is closed, as by `| head`, the program stops with 1 or 141.

@@ -63,8 +63,12 @@ Each point ends with where its proof stops.
 - That each choice in the menu can be picked, on a simulated terminal and a real one.
 - That every verdict is saved before the next question, and that a resumed session goes on as an
   unbroken one would.
-- That a verdict follows its change into a new report, and no other.
+- That a question is asked only where its change was shown, and that on a terminal, an answer that's
+  entered before its question is ignored.
+- That a verdict applies to a new report's mutant only if it has the same place, change and lines.
+  Other code with those same lines can still inherit it (see the open questions).
 - That a saved verdict or note survives kills, power cuts, a failing disk and a second session, on a
   simulated machine, and that two edits of a note at once are both kept.
 - A review of 100,000 survivors, against an exact model. Each verdict rewrites the whole file, which
-  takes about a third of a second at that size.
+  takes about a third of a second at that size. Thousands of survivors on one line cost far more (see
+  the open questions).

@@ -18,7 +18,7 @@ pub fn Source.new(text: Str) -> Source {
   Source { lines: with_line_feeds(text).split('\n').map(line => copy line) }
 }
 
-// Turns all that JavaScript and C# count as a line's end into LF.
+// Turns all that JavaScript counts as a line's end into LF.
 pub fn with_line_feeds(text: Str) -> Text {
   text.replace("\r\n", "\n").replace("\r", "\n").replace("\u{2028}", "\n").replace("\u{2029}", "\n")
 }
