@@ -5,7 +5,7 @@ import server/scenarios {
   run_command, start_command, write_file,
 }
 import ./ledger { Ledger, Verdict }
-import ./samples { entry, mutant, report_of }
+import ./samples { entry, file_of, mutant, report_of, report_on }
 
 // Runs a test's commands on a machine that has a report with three survivors.
 fn with_tool(scene: fn()) {
@@ -132,6 +132,56 @@ test "a verdict follows its change into a new report, and no other" with scenari
     expect run_command("report verdicts --status").stdout.contains("Reviewed 0 of 1 survivor.")
     _ = run_command("report verdicts", input: "s\n")
     expect saved().verdicts.values() == [:equivalent, :killable, :skip]
+  })
+}
+
+const is_cached = "function isCached() \{\n  return true;\n}\n"
+const is_admin = "function isAdmin() \{\n  return true;\n}\n"
+
+// A file in a report, where `true -> false` has survived on each of these lines.
+fn returning_true(name: Str, text: Str, lines: [Int]) -> Text {
+  entries = lines.map(
+    line => entry(line, "BooleanLiteral", "false").replace(":3}", ":10}").replace(":4}", ":14}")
+  )
+
+  file_of(name, text, entries)
+}
+
+fn write_reports() {
+  write_file("first", report_on([returning_true("a.js", is_cached, [2])]))
+  write_file("admin", report_on([returning_true("a.js", is_admin + is_cached, [2, 5])]))
+  write_file("longer", report_on([returning_true("a.js", is_cached + "// The end.\n", [2])]))
+  write_file("crlf", report_on([
+    returning_true("a.js", is_cached.replace("\n", "\r\n"), [2]),
+    returning_true("b.js", is_cached, [2]),
+  ]))
+}
+
+const heading = "Operator        Equivalent  Killable  Skipped  Left  Estimate\n"
+
+test "a verdict doesn't pass to another function that takes its line" with scenarios {
+  with_tool(() => {
+    write_reports()
+    _ = run_command("first verdicts", input: "e\n")
+    expect run_command("admin verdicts -C 1", input: "k\nq\n").stdout
+      == "Reviewed 0 of 2 survivors.\n\na.js:2:10 BooleanLiteral\n\n"
+        + "1   function isAdmin() \{\n2 -   return true;\n  +   return false;\n3   }\n\n{question}"
+        + "Saved as killable. BooleanLiteral is now at 33.3%. Reviewed 1 of 2 survivors.\n\n"
+        + "a.js:5:10 BooleanLiteral\n\n"
+        + "4   function isCached() \{\n5 -   return true;\n  +   return false;\n6   }\n\n{question}\n"
+        + "{heading}BooleanLiteral           0         1        0     1     33.3%\n"
+        + "Reviewed 1 of 2 survivors.\n"
+
+    // The first text comes back, with other line ends and a copy in another file.
+    expect run_command("crlf verdicts --status") == CommandResult {
+      stdout: "equivalent  a.js:2:10 BooleanLiteral: true -> false\n\n"
+        + "{heading}BooleanLiteral           1         0        0     1     66.7%\n"
+        + "Reviewed 1 of 2 survivors.\n",
+    }
+
+    expect run_command("longer verdicts --status").stdout
+      == "{heading}BooleanLiteral           0         0        0     1     50.0%\n"
+        + "Reviewed 0 of 1 survivor.\n"
   })
 }
 

@@ -20,11 +20,20 @@ pub fn entry(line: Int, operator: Str, replacement: Str = "-", status: Str = "Su
 
 // A report on a.js, whose lines are all "a + b".
 pub fn report_of(entries: [Text], lines: Int = 3) -> Text {
-  `{"schemaVersion":"1","files":{"a.js":{"language":"javascript","source":`
-    + json.quote("a + b\n".repeat(lines))
+  report_on([file_of("a.js", "a + b\n".repeat(lines), entries)])
+}
+
+pub fn report_on(files: [Text]) -> Text {
+  `{"schemaVersion":"1","files":{` + files.join(",") + "}}"
+}
+
+pub fn file_of(name: Str, text: Str, entries: [Text]) -> Text {
+  json.quote(name)
+    + `:{"language":"javascript","source":`
+    + json.quote(text)
     + `,"mutants":[`
     + entries.join(",")
-    + "]}}}"
+    + "]}"
 }
 
 // What `entry` reads as.
