@@ -645,3 +645,86 @@ test "whatever fails in two sessions, a note that was called saved is kept" with
     }
   })
 }
+
+// None of the edits touches the first two lines, where the mutants are.
+table Edit | rest: Str {
+  unedited | "\nc\n"
+  renamed  | "\nd\n"
+  spaced   | "\nc \n"
+  unended  | "\nc"
+}
+
+table LineEnd | written: Str {
+  lf          | "\n"
+  cr_lf       | "\r\n"
+  cr          | "\r"
+}
+
+data DrawnFile { change: Edit, line_end: LineEnd, survives: [Bool; 2] }
+
+// One mutation-testing run, and what the reviewer says of the first mutant that's offered.
+data Run { files: [DrawnFile; 2], writes_note: Bool, verdict: Verdict? }
+
+data Judged { file: Text, change: Edit, line: Int }
+
+// Writes the run's report, and returns its survivors in order.
+fn Run.write_report(self) -> List<Judged> {
+  var files = List<Text>(), survivors = List<Judged>()
+  for at, DrawnFile { change, line_end, survives } in @files {
+    (file, text) = ("{at}.js", "a + b\na + b{change.rest}".replace("\n", line_end.written))
+    var entries = List<Text>()
+    for index, is_survivor in survives {
+      entries.push(
+        entry(index + 1, "Math", status: if is_survivor { "Survived" } else { "Killed" })
+      )
+      if is_survivor { survivors.push(Judged { file, change, line: index + 1 }) }
+    }
+
+    files.push(file_of(file, text, entries))
+  }
+
+  write_file("report", report_on(files.reversed()))
+  survivors
+}
+
+// What `--status` should list before its table.
+fn listing(survivors: [Judged], verdicts: Map<Judged, Verdict>, notes: Map<Judged, Text>) -> Text {
+  var text = ""
+  for each in survivors {
+    if not verdicts.has(each) and not notes.has(each) { continue }
+    name = verdicts.get(each)?.name else "unreviewed"
+    text.add("{name.pad_end(10)}  {each.file}:{each.line}:3 Math: + -> -\n")
+    if notes.get(each) is some(note) { text.add("  | {note}\n") }
+  }
+
+  text
+}
+
+test "verdicts and notes apply to the text that was judged, and to no other" (runs: [Run; 4])
+    with scenarios {
+  with_tool(() => {
+    Exec.register("sh", editor())
+    var verdicts = Map<Judged, Verdict>(), notes = Map<Judged, Text>()
+    for at, run in runs {
+      survivors = run.write_report()
+      offered = survivors.first_where(each => not verdicts.has(each)) else continue
+      if run.writes_note {
+        session = start_note("note {at}")
+        session.type_text("q\n")
+        expect session.wait_for_exit(2m) == 0
+        notes[offered] = "note {at}"
+      }
+
+      _ = run_command("report verdicts", input: "{run.verdict?.name else "quit"}\n")
+      if run.verdict is some(verdict) { verdicts[offered] = verdict }
+    }
+
+    for run in runs {
+      survivors = run.write_report()
+      if survivors.is_empty() { continue }
+      status = run_command("report verdicts --status")
+      expect status.stdout.cut_text("Operator").0.trim()
+        == listing(survivors, verdicts, notes).trim()
+    }
+  })
+}
