@@ -22,16 +22,47 @@ def run(*options, answers=""):
         return file.read()
 
 
-def write_report(statement):
+def units(text):
+    return len(text.encode("utf-16-le")) // 2
+
+
+def span(start, end):
+    return {"start": {"line": start[0], "column": start[1]}, "end": {"line": end[0], "column": end[1]}}
+
+
+def along_a_line(statement):
     """Repeats the statement on one line, with a survivor at each copy's plus sign."""
-    mutants = []
-    for number in range(SURVIVORS):
-        column = number * len(statement) + statement.index("+") + 1
-        location = {"start": {"line": 1, "column": column}, "end": {"line": 1, "column": column + 1}}
-        mutants.append({"mutatorName": "Math", "replacement": "-", "status": "Survived", "location": location})
+    first = units(statement.partition("+")[0]) + 1
+    columns = range(first, units(statement) * SURVIVORS, units(statement))
+    return statement * SURVIVORS, [(span((1, column), (1, column + 1)), "-") for column in columns]
+
+
+def across_two_lines():
+    """Every survivor replaces the plus sign and the line feed between two long lines."""
+    line = "xy = a * b; " * SURVIVORS
+    location = span((1, len(line) + 1), (2, 1))
+    return f"{line}+\n{line}", [(location, f"- {number} -") for number in range(SURVIVORS)]
+
+
+for source, changes in along_a_line("xy = a + b; "), along_a_line("é = 😀 + 語; "), across_two_lines():
+    mutants = [
+        {"mutatorName": "Math", "status": "Survived", "location": location, "replacement": replacement}
+        for location, replacement in changes
+    ]
     with open("report.json", "w") as file:
-        json.dump({"files": {"a.js": {"source": statement * SURVIVORS, "mutants": mutants}}}, file)
+        json.dump({"files": {"a.js": {"source": source, "mutants": mutants}}}, file)
 
+    # The file has room for the source once, and a little for each verdict.
+    assert run(answers="k\n" * 5).endswith("Reviewed 5 of 16,000 survivors.\n")
+    assert os.path.getsize("verdicts.json") < len(source.encode()) + 5 * 1000
 
-write_report("xy = a + b; ")
-assert run(answers="k\n" * 5).endswith("Reviewed 5 of 16,000 survivors.\n")
+    # The limits still hold when every survivor has a verdict.
+    with open("verdicts.json", encoding="utf-8") as file:
+        saved = json.load(file)
+    mutant, verdict = saved["verdicts"][0]
+    saved["verdicts"] = [[{**mutant, "location": at, "replacement": new}, verdict] for at, new in changes]
+    with open("verdicts.json", "w") as file:
+        json.dump(saved, file)
+    assert run().endswith("Reviewed 16,000 of 16,000 survivors.\n")
+    assert run("--status").count(" Math: + -> -") == SURVIVORS
+    os.remove("verdicts.json")
