@@ -9,11 +9,6 @@
   down, taking the estimate as the chance of "equivalent". So one operator's mutants all tie.
 - **Which input?** SPEC.md names no format. It's the JSON report of the Stryker tools
   (mutation-testing-report-schema), which holds both the mutants and their source.
-- **Should a verdict outlive an edit to its file?** SPEC.md doesn't speak of a second report. Today it
-  does, if the mutant's place and own lines are the same. So if an edit puts another function's
-  `return true;` on that line, its mutant inherits the verdict unseen, against rule 6. The alternative
-  is to match the whole file's source, so that any edit makes all of that file's verdicts lapse. Saved
-  verdicts don't hold enough for that, so they'd lapse once too.
 - **Do very long lines matter?** SPEC.md gives no sizes. Each survivor holds a copy of its own lines,
   in memory and in the verdicts file. 2,000 survivors on one line of 24 KB take 55 MB, and 16,000 on
   one of 190 KB take 3 GB. The alternative is to keep a hash of the lines, which changes the verdicts
@@ -29,7 +24,9 @@
    always break the same way.
 4. Once I'm told that a verdict or a note is saved, it survives a quit, a crash or a power cut.
 5. When I resume, I have the same verdicts and estimates as before I quit.
-6. A verdict stays with the change that I was shown, and never moves to another mutant.
+6. A verdict stays with the change that I was shown, and never moves to another mutant. Once a verdict
+   or a note is tied to a file's text, it never applies to any other text.
+7. No verdict or note is lost, whether it has lapsed or was saved in the first format.
 
 ## Other rules
 - Ties go by file name, then location, operator and replacement, whatever the report's order.
@@ -38,12 +35,14 @@
   about 2,000 verdicts that agree.
 - Only the status `Survived` counts. `NoCoverage` mutants aren't offered.
 - Mutants that make the same change at the same place, by the same operator, are one mutant.
-- A verdict or a note applies to a later report only if the mutant's file, location, operator,
-  replacement and own lines are the same. Others stay in the file, but aren't listed or counted.
-  An edit elsewhere in the code doesn't make a verdict lapse, unless it moves the mutant.
+- A verdict or a note in the first format, which kept no source, applies to a survivor with the same
+  file, location, operator, replacement and own lines. The first review that has such a survivor ties
+  it to that report's text as it starts. Until then it's kept under `untied`, and stays there if a
+  merge by hand has given that survivor another. The program that wrote that format can't read this one.
 - A report is refused if a survivor has no replacement, or its location isn't in its source. Columns
   count UTF-16 code units. Lines end as in JavaScript, so U+0085 doesn't end one, though it does in C#.
-- A verdicts file that's damaged, empty or has two verdicts for a mutant is refused and left alone.
+- A verdicts file that's damaged, empty, has two verdicts for a mutant or lacks an entry's source is
+  refused and left alone. A source stays in the file after its last entry is deleted.
 - If the verdicts file is removed during a session, the session's next save makes it again, with all
   that it held at that session's last save.
 - The menu takes a verdict only if what's typed is the start of its name, or if nothing is typed and

@@ -21,6 +21,14 @@ each line of input is an answer:
 
     printf 'killable\nskip\nquit\n' | tmp/survivors example/report.json tmp/verdicts.json
 
+**Any edit to a file makes all of its verdicts and notes lapse.** One applies only if the file's name,
+the location, the operator and the replacement are the same, and so is the file's whole source, apart
+from the kind of line end. Lapsed ones stay saved, aren't listed or counted, and apply again if that
+text comes back. Changes to other files, or to mutants' statuses, make nothing lapse.
+
+In the verdicts file, each entry has its `file` and its `location`. Its `source` is the SHA-256 of the
+text that was judged, which is kept once, under `sources`.
+
 An operator's estimate is (equivalent + 1) / (equivalent + killable + 2), so it starts at 50%.
 [NOTES.md](NOTES.md) has the finer rules, and the open questions.
 
@@ -65,8 +73,7 @@ Each point ends with where its proof stops.
   unbroken one would.
 - That a question is asked only where its change was shown, and that on a terminal, an answer that's
   entered before its question is ignored.
-- That a verdict applies to a new report's mutant only if it has the same place, change and lines.
-  Other code with those same lines can still inherit it (see the open questions).
+- That verdicts and notes lapse, come back and are tied as a model says, over drawn histories of reports.
 - That a saved verdict or note survives kills, power cuts, a failing disk and a second session, on a
   simulated machine, and that two edits of a note at once are both kept.
 - A review of 100,000 survivors, against an exact model. Each verdict rewrites the whole file, which

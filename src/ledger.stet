@@ -1,46 +1,88 @@
 // The verdicts and notes given so far, and the format that they're saved in.
 import json { Json }
-import ./report { Mutant }
+import ./report { Mutant, Report }
+import ./source { Excerpt, Location, Source, digest_of }
 
 pub type Verdict = equivalent | killable | skip
 
-// A Map has room for only one verdict for each mutant.
+// A Map has room for only one verdict for each mutant. `sources` has the texts that were judged, by
+// their digests. `untied` has what the first format saved, until it's tied to a text.
 pub type Ledger {
   pub readonly verdicts: Map<Mutant, Verdict>,
   pub readonly notes: Map<Mutant, Text>,
+  pub readonly untied: LedgerV1,
+  pub readonly sources: Map<Text, Text>,
 }
-  claim every method { keeps_verdicts(old self, self) }
+  claim every mutant, _ in @verdicts { @sources.has(mutant.source) }
+  claim every mutant, _ in @notes { @sources.has(mutant.source) }
+  claim every method {
+    keeps_verdicts(old self, self) and keeps_sources(old self, self)
+  }
 
-pub Ledger is Json { is_saved = true }
+pub Ledger is Json {
+  is_saved = true
+  version = 2
+  fn upgrade(take old: LedgerV1) -> Ledger {
+    claim identical(result.untied, old)
+
+    Ledger { verdicts: Map(), notes: Map(), untied: old, sources: Map() }
+  }
+}
+
+// The first format knew a mutant by its own lines, and not by its file's whole text.
+pub data LedgerV1 { verdicts: Map<MutantV1, Verdict>, notes: Map<MutantV1, Text> }
+pub LedgerV1 is Json
+
+pub data MutantV1 {
+  file: Text,
+  location: Location,
+  operator: Text,
+  original: Excerpt,
+  replacement: Text,
+}
 
 pub spec fn keeps_verdicts(was: Ledger, now: Ledger) -> Bool {
   every mutant, verdict in was.verdicts { now.verdicts.get(mutant) == verdict }
 }
 
+// No text is dropped or changed, and a new one is under its own digest.
+pub spec fn keeps_sources(was: Ledger, now: Ledger) -> Bool {
+  (every digest, text in was.sources { now.sources.get(digest) == text })
+    and (every digest, text in now.sources { was.sources.has(digest) or digest == digest_of(text) })
+}
+
 pub fn Ledger.new() -> Ledger {
   claim result.verdicts.is_empty()
 
-  Ledger { verdicts: Map(), notes: Map() }
+  untied = LedgerV1 { verdicts: Map(), notes: Map() }
+  Ledger { verdicts: Map(), notes: Map(), untied, sources: Map() }
 }
 
-// Does nothing if the mutant has a verdict already.
-pub fn Ledger.judge(edit self, mutant: Mutant, verdict: Verdict) {
+// Does nothing if the mutant has a verdict already. `code` is the source that it was read from.
+pub fn Ledger.judge(edit self, mutant: Mutant, code: Source, verdict: Verdict) {
+  require mutant.source == code.digest
   claim @verdicts.get(mutant) == ((old @verdicts).get(mutant) else verdict)
   claim every other: Mutant {
     other == mutant or @verdicts.get(other) == (old @verdicts).get(other)
   }
 
-  claim identical(@notes, old @notes)
+  claim identical(@notes, old @notes) and identical(@untied, old @untied)
 
+  @keep_source(code)
   if not @verdicts.has(mutant) { @verdicts[mutant] = verdict }
+}
+
+fn Ledger.keep_source(edit self, code: Source) {
+  if not @sources.has(code.digest) { @sources[code.digest] = code.text }
 }
 
 pub fn Ledger.note(self, mutant: Mutant) -> Str { @notes.get(mutant) else "" }
 
 // Replaces the note `opened` with `edited`. If another session has changed the note since it was
 // opened, both versions are kept. An empty note is removed.
-pub fn Ledger.revise_note(edit self, mutant: Mutant, opened: Str, edited: Str) {
-  claim identical(@verdicts, old @verdicts)
+pub fn Ledger.revise_note(edit self, mutant: Mutant, code: Source, opened: Str, edited: Str) {
+  require mutant.source == code.digest
+  claim identical(@verdicts, old @verdicts) and identical(@untied, old @untied)
   claim is_revision((old self).note(mutant), opened, edited, @note(mutant))
   claim every other: Mutant {
     other == mutant or @notes.get(other) == (old @notes).get(other)
@@ -55,12 +97,52 @@ pub fn Ledger.revise_note(edit self, mutant: Mutant, opened: Str, edited: Str) {
     "{current}\n\n{edited}"
   }
 
+  @keep_source(code)
   if revised.is_empty() { _ = @notes.swap_remove(mutant) } else { @notes[mutant] = revised }
 }
 
 // The edit is in the note, and so is whatever the editor didn't see.
 pub spec fn is_revision(was: Str, opened: Str, edited: Str, now: Str) -> Bool {
   if was == opened { now == edited } else { now.starts_with(was) and now.ends_with(edited) }
+}
+
+// Ties each untied verdict and note that applies to a survivor to the text that the report gives.
+// One stays untied if that survivor has another already, which takes a merge by hand.
+pub fn Ledger.tied_to(take self, report: Report) -> Ledger {
+  var ledger = self
+  untied = replace(edit ledger.untied, LedgerV1 { verdicts: Map(), notes: Map() })
+  for judged, verdict in untied.verdicts {
+    if judged.survivor_in(report) is some(mutant) and not ledger.verdicts.has(mutant) {
+      ledger.judge(mutant, report.sources[mutant.file], verdict)
+    } else {
+      ledger.untied.verdicts[judged] = verdict
+    }
+  }
+
+  for noted, note in untied.notes {
+    if noted.survivor_in(report) is some(mutant) and not ledger.notes.has(mutant) {
+      ledger.keep_source(report.sources[mutant.file])
+      ledger.notes[mutant] = note
+    } else {
+      ledger.untied.notes[noted] = note
+    }
+  }
+
+  ledger
+}
+
+// Returns the survivor that has the same place, change and lines, if there is one.
+fn MutantV1.survivor_in(self, report: Report) -> Mutant? {
+  code = try report.sources.get(@file)
+  mutant = Mutant {
+    file: @file,
+    location: @location,
+    operator: @operator,
+    replacement: @replacement,
+    source: code.digest,
+  }
+
+  if report.has(mutant) and code.excerpt(@location) == @original { mutant } else { none }
 }
 
 pub fn Ledger.encode(self) -> Text { json.pretty(json.encode(self)) + "\n" }

@@ -1,38 +1,49 @@
-import ./samples { mutant }
+import ./samples { code, entry, mutant, old_mutant, report_of }
 
 test "the first verdict stands" (first: Verdict, second: Verdict) {
   var ledger = Ledger()
-  ledger.judge(mutant(1, "Math"), first)
-  ledger.judge(mutant(1, "Math"), second)
+  ledger.judge(mutant(1, "Math"), code(), first)
+  ledger.judge(mutant(1, "Math"), code(), second)
   expect ledger.verdicts.values() == [first]
 }
 
-test "a saved ledger reads back" (given: List<(Mutant, Verdict)>, notes: List<(Mutant, Text)>) {
-  var ledger = Ledger()
-  for (judged, verdict) in given { ledger.judge(judged, verdict) }
-  for (noted, text) in notes { ledger.revise_note(noted, "", text) }
+test "a saved ledger reads back" (
+  untied: LedgerV1,
+  given: List<(Mutant, Text, Verdict)>,
+  notes: List<(Mutant, Text, Text)>,
+) {
+  var ledger = Ledger.decode(json.encode(untied))
+  for (judged, text, verdict) in given {
+    ledger.judge(Mutant { ..judged, source: Source(text).digest }, Source(text), verdict)
+  }
+
+  for (noted, text, note) in notes {
+    ledger.revise_note(Mutant { ..noted, source: Source(text).digest }, Source(text), "", note)
+  }
+
+  expect ledger.untied == untied
   expect Ledger.decode(ledger.encode()) == ledger
 }
 
 test "a file with two verdicts for one mutant is refused" {
   var ledger = Ledger()
-  ledger.judge(mutant(1, "Math"), :killable)
-  ledger.judge(mutant(1, "Logic"), :equivalent)
+  ledger.judge(mutant(1, "Math"), code(), :killable)
+  ledger.judge(mutant(1, "Logic"), code(), :equivalent)
   expect Ledger.decode(ledger.encode().replace("Logic", "Math")) fails json.Error { .. }
 }
 
 test "a note is replaced or removed, but never by someone who hasn't seen it" {
   noted = mutant(1, "Math")
   var ledger = Ledger()
-  ledger.revise_note(noted, "", "mine")
-  ledger.revise_note(noted, "", "theirs")
+  ledger.revise_note(noted, code(), "", "mine")
+  ledger.revise_note(noted, code(), "", "theirs")
   expect ledger.note(noted) == "mine\n\ntheirs"
-  ledger.revise_note(noted, "mine", "")
+  ledger.revise_note(noted, code(), "mine", "")
   expect ledger.note(noted) == "mine\n\ntheirs"
-  ledger.revise_note(noted, "mine\n\ntheirs", "ours")
+  ledger.revise_note(noted, code(), "mine\n\ntheirs", "ours")
   expect ledger.note(noted) == "ours"
-  ledger.revise_note(noted, "ours", "")
-  expect ledger == Ledger()
+  ledger.revise_note(noted, code(), "ours", "")
+  expect ledger == Ledger { ..Ledger(), sources: Map.of_pairs([(code().digest, code().text)]) }
 }
 
 test "when two edit a note at once, neither's text is lost" (
@@ -42,9 +53,21 @@ test "when two edit a note at once, neither's text is lost" (
 ) {
   noted = mutant(1, "Math")
   var ledger = Ledger()
-  ledger.revise_note(noted, "", opened)
-  ledger.revise_note(noted, opened, first)
-  ledger.revise_note(noted, opened, second)
+  ledger.revise_note(noted, code(), "", opened)
+  ledger.revise_note(noted, code(), opened, first)
+  ledger.revise_note(noted, code(), opened, second)
   expect ledger.note(noted).contains(second)
   expect first == opened or ledger.note(noted).contains(first)
+}
+
+test "an old entry that's merged in by hand doesn't replace a tied one, and isn't lost" {
+  untied = LedgerV1 {
+    verdicts: Map.of_pairs([(old_mutant(1), Verdict.killable)]),
+    notes: Map.of_pairs([(old_mutant(1), "theirs")]),
+  }
+
+  var ledger = Ledger { ..Ledger(), untied }
+  ledger.judge(mutant(1, "Math"), code(), :skip)
+  ledger.revise_note(mutant(1, "Math"), code(), "", "mine")
+  expect ledger.tied_to(Report.parse(report_of([entry(1, "Math")]))) == ledger
 }

@@ -31,8 +31,8 @@ fn run(options: Options) {
     session.review(report, options.verdicts.path(), options.context)
   }
 
-  ledger = store.load_ledger(options.verdicts.path())
-  if options.status { io.write_stdout(summary.findings(report.survivors, ledger)) }
+  ledger = store.load_ledger(options.verdicts.path(), report)
+  if options.status { io.write_stdout(summary.findings(report, ledger)) }
   io.write_stdout(summary.estimates(report.survivors, ledger))
 }
 

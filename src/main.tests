@@ -1,11 +1,12 @@
 // These tests run the real main on a simulated machine.
 import exec { Script }
+import json
 import server/scenarios {
   CommandResult, HostProcess, becomes_true, check_all_or_nothing, power_loss, read_file,
   run_command, start_command, write_file,
 }
-import ./ledger { Ledger, Verdict }
-import ./samples { entry, file_of, mutant, report_of, report_on }
+import ./ledger { Ledger, LedgerV1, MutantV1, Verdict }
+import ./samples { code, entry, file_of, mutant, old_mutant, report_of, report_on }
 
 // Runs a test's commands on a machine that has a report with three survivors.
 fn with_tool(scene: fn()) {
@@ -15,9 +16,9 @@ fn with_tool(scene: fn()) {
 
 test "the status has the saved verdicts and notes, and the estimates" with scenarios {
   var ledger = Ledger()
-  ledger.judge(mutant(1, "Math"), :equivalent)
-  ledger.judge(mutant(3, "Logic"), :skip)
-  ledger.revise_note(mutant(2, "Math"), "", "Is b ever 0?\nAsk Ann.")
+  ledger.judge(mutant(1, "Math"), code(), :equivalent)
+  ledger.judge(mutant(3, "Logic"), code(), :skip)
+  ledger.revise_note(mutant(2, "Math"), code(), "", "Is b ever 0?\nAsk Ann.")
   with_tool(() => {
     write_file("verdicts", ledger.encode())
     expect run_command("report verdicts --status") == CommandResult {
@@ -185,6 +186,57 @@ test "a verdict doesn't pass to another function that takes its line" with scena
   })
 }
 
+// What the first format saved for isCached's mutant.
+const old_file = `{"verdicts": [[{"file": "a.js", `
+  + `"location": {"start": {"line": 2, "column": 10}, "end": {"line": 2, "column": 14}}, `
+  + `"operator": "BooleanLiteral", `
+  + `"original": {"before": "  return ", "inside": "true", "after": ";"}, `
+  + `"replacement": "false"}, "equivalent"]], "notes": []}`
+
+test "an old verdict is tied to a text by the first review in which it applies" with scenarios {
+  with_tool(() => {
+    write_reports()
+    write_file("verdicts", old_file)
+    expect run_command("admin verdicts --status").stdout.ends_with("Reviewed 1 of 2 survivors.\n")
+    expect read_file("verdicts") == old_file
+
+    // It doesn't apply to this report, so it waits for one where it does.
+    _ = run_command("report verdicts", input: "s\n")
+    expect run_command("first verdicts") == CommandResult {
+      stdout: "Reviewed 1 of 1 survivor.\n\n"
+        + "{heading}BooleanLiteral           1         0        0     0     66.7%\n"
+        + "Reviewed 1 of 1 survivor.\n",
+    }
+
+    expect run_command("admin verdicts --status").stdout
+      == "{heading}BooleanLiteral           0         0        0     2     50.0%\n"
+        + "Reviewed 0 of 2 survivors.\n"
+  })
+}
+
+test "whatever fails, an old verdict is either tied or left as it was" with scenarios {
+  with_tool(() => {
+    write_reports()
+    write_file("verdicts", old_file)
+    check_all_or_nothing("first verdicts", reads: [
+      "first verdicts --status",
+      "admin verdicts --status",
+    ])
+  })
+}
+
+test "an old file that's put back during a session isn't judged again" with scenarios {
+  with_tool(() => {
+    session = start_command("report verdicts")
+    expect becomes_true(1s, () => session.stdout().contains(question))
+    verdicts = Map.of_pairs([(old_mutant(1), Verdict.killable)])
+    write_file("verdicts", json.encode(LedgerV1 { verdicts, notes: Map() }))
+    session.type_text("e\nq\n")
+    expect session.wait_for_exit(1s) == 0 and session.stdout().contains("already said killable")
+    expect saved().verdicts.values() == [:killable] and saved().untied.verdicts.is_empty()
+  })
+}
+
 test "a verdict is on the disk before the next question" with scenarios {
   with_tool(() => {
     session = start_command("report verdicts")
@@ -281,6 +333,8 @@ test "a verdicts file that can't be trusted is left as it is" with scenarios {
       sound.replace("killable", "unsure"),
       sound.replace(`"line": 3`, `"line": 1`).replace("Logic", "Math"),
       sound.replace(`"notes"`, `"verdicts": [], "notes"`),
+      sound.replace("\"{code().digest}\":", `"other":`),
+      sound.replace(`"stet_version": 2`, each(`"stet_version": 3`, `"other": 2`)),
     )
 
     write_file("verdicts", damaged)
@@ -289,7 +343,7 @@ test "a verdicts file that can't be trusted is left as it is" with scenarios {
   })
 }
 
-fn pager(code: Int = 0) -> Script { Script { steps: [:read_to_end], code } }
+fn pager(exit_code: Int = 0) -> Script { Script { steps: [:read_to_end], code: exit_code } }
 
 fn start_on_terminal() -> HostProcess {
   session = start_command("PAGER=pager report verdicts -C 0", has_terminal: true)
@@ -517,7 +571,7 @@ test "Esc, Ctrl-C and the menu's quit all end the session" with scenarios {
 
 test "if the pager fails, the change is printed" with scenarios {
   with_tool(() => {
-    Exec.register("sh", pager(code: 127))
+    Exec.register("sh", pager(exit_code: 127))
     expect start_on_terminal().terminal_output().contains("+ a - b")
   })
 }
@@ -646,12 +700,13 @@ test "whatever fails in two sessions, a note that was called saved is kept" with
   })
 }
 
-// None of the edits touches the first two lines, where the mutants are.
-table Edit | rest: Str {
-  unedited | "\nc\n"
-  renamed  | "\nd\n"
-  spaced   | "\nc \n"
-  unended  | "\nc"
+// The mutants are on the first two lines, and only the last edit touches one of those.
+table Edit  | text: Str {
+  unedited  | "a + b\na + b\nc\n"
+  renamed   | "a + b\na + b\nd\n"
+  spaced    | "a + b\na + b\nc \n"
+  unended   | "a + b\na + b\nc"
+  rewritten | "a + b\na + c\nc\n"
 }
 
 table LineEnd | written: Str {
@@ -671,7 +726,7 @@ data Judged { file: Text, change: Edit, line: Int }
 fn Run.write_report(self) -> List<Judged> {
   var files = List<Text>(), survivors = List<Judged>()
   for at, DrawnFile { change, line_end, survives } in @files {
-    (file, text) = ("{at}.js", "a + b\na + b{change.rest}".replace("\n", line_end.written))
+    (file, text) = ("{at}.js", change.text.replace("\n", line_end.written))
     var entries = List<Text>()
     for index, is_survivor in survives {
       entries.push(
@@ -687,44 +742,101 @@ fn Run.write_report(self) -> List<Judged> {
   survivors
 }
 
+fn Run.with_all_surviving(take self) -> Run {
+  var run = self
+  for edit file in run.files { file.survives = [true, true] }
+  run
+}
+
+// What the verdicts file should hold. An untied entry is known by its file and line.
+data Model {
+  verdicts: Map<Judged, Verdict> = Map(),
+  notes: Map<Judged, Text> = Map(),
+  untied_verdicts: Map<(Text, Int), Verdict> = Map(),
+  untied_notes: Map<(Text, Int), Text> = Map(),
+}
+
+// Writes a file in the first format, with a verdict or a note or both for each of the mutants.
+fn write_old_file(entries: [[(Verdict?, Bool); 2]]) -> Model {
+  var model = Model {}, ledger = LedgerV1 { verdicts: Map(), notes: Map() }
+  for at, in_file in entries {
+    for index, (given, has_note) in in_file {
+      (file, line) = ("{at}.js", index + 1)
+      judged = MutantV1 { ..old_mutant(line), file }
+      if given is some(verdict) {
+        ledger.verdicts[judged] = verdict
+        model.untied_verdicts[(file, line)] = verdict
+      }
+
+      if has_note {
+        ledger.notes[judged] = "old {at} {line}"
+        model.untied_notes[(file, line)] = "old {at} {line}"
+      }
+    }
+  }
+
+  write_file("verdicts", json.encode(ledger))
+  model
+}
+
+fn Model.start_review(edit self, survivors: [Judged]) {
+  for each in survivors {
+    if each.change is :rewritten and each.line == 2 { continue }
+    place = (copy each.file, each.line)
+    if @untied_verdicts.swap_remove(place) is some(verdict) { @verdicts[each] = verdict }
+    if @untied_notes.swap_remove(place) is some(note) { @notes[each] = note }
+  }
+}
+
 // What `--status` should list before its table.
-fn listing(survivors: [Judged], verdicts: Map<Judged, Verdict>, notes: Map<Judged, Text>) -> Text {
+fn Model.listing(self, survivors: [Judged]) -> Text {
   var text = ""
   for each in survivors {
-    if not verdicts.has(each) and not notes.has(each) { continue }
-    name = verdicts.get(each)?.name else "unreviewed"
+    if not @verdicts.has(each) and not @notes.has(each) { continue }
+    name = @verdicts.get(each)?.name else "unreviewed"
     text.add("{name.pad_end(10)}  {each.file}:{each.line}:3 Math: + -> -\n")
-    if notes.get(each) is some(note) { text.add("  | {note}\n") }
+    if @notes.get(each) is some(note) { text.add("  | {note}\n") }
   }
 
   text
 }
 
-test "verdicts and notes apply to the text that was judged, and to no other" (runs: [Run; 4])
-    with scenarios {
+test "verdicts and notes apply to the text that was judged, and to no other" (
+  old_entries: [[(Verdict?, Bool); 2]; 2]?,
+  runs: [Run; 4],
+) with scenarios {
   with_tool(() => {
     Exec.register("sh", editor())
-    var verdicts = Map<Judged, Verdict>(), notes = Map<Judged, Text>()
+    var model = if old_entries is some(entries) { write_old_file(entries) } else { Model {} }
     for at, run in runs {
       survivors = run.write_report()
-      offered = survivors.first_where(each => not verdicts.has(each)) else continue
-      if run.writes_note {
+      model.start_review(survivors)
+      offered = copy survivors.first_where(each => not model.verdicts.has(each))
+      if run.writes_note and offered is some(noted) {
         session = start_note("note {at}")
         session.type_text("q\n")
         expect session.wait_for_exit(2m) == 0
-        notes[offered] = "note {at}"
+        model.notes[noted] = "note {at}"
       }
 
       _ = run_command("report verdicts", input: "{run.verdict?.name else "quit"}\n")
-      if run.verdict is some(verdict) { verdicts[offered] = verdict }
+      if (offered, run.verdict) is (some(judged), some(verdict)) {
+        model.verdicts[judged] = verdict
+      }
     }
 
-    for run in runs {
+    // Each text comes back, and then comes back with all of its mutants surviving.
+    for run in runs + runs.map(run => run.with_all_surviving()) {
       survivors = run.write_report()
       if survivors.is_empty() { continue }
+      var seen = copy model
+      seen.start_review(survivors)
       status = run_command("report verdicts --status")
-      expect status.stdout.cut_text("Operator").0.trim()
-        == listing(survivors, verdicts, notes).trim()
+      expect status.stdout.cut_text("Operator").0.trim() == seen.listing(survivors).trim()
     }
+
+    expect saved().verdicts.size == model.verdicts.size and saved().notes.size == model.notes.size
+    expect saved().untied.verdicts.size == model.untied_verdicts.size
+    expect saved().untied.notes.size == model.untied_notes.size
   })
 }

@@ -18,7 +18,8 @@ pub fn render(mutant: Mutant, code: Source, context: Size) -> Text {
     page.add(row("{number}", width, if number < first { " " } else { "-" }, code.lines[number - 1]))
   }
 
-  mutated = mutant.original.before + mutant.replacement + mutant.original.after
+  original = code.excerpt(mutant.location) else panic("a survivor is inside its source")
+  mutated = original.before + mutant.replacement + original.after
   for line in mutated.split('\n') { page.add(row("", width, "+", line)) }
   for number in last + 1..=shown_end {
     page.add(row("{number}", width, " ", code.lines[number - 1]))

@@ -27,8 +27,7 @@ test "a change can remove and add several lines" {
   }
 
   code = Source("x = [\n  1\n];")
-  original = code.excerpt(location) else panic("it's inside")
-  expect render(Mutant { ..mutant(1, "Block", "[\n]"), location, original }, code, 3) == """
+  expect render(Mutant { ..mutant(1, "Block", "[\n]"), location }, code, 3) == """
       a.js:1:5 Block
 
       1 - x = [

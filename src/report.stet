@@ -1,17 +1,11 @@
 // Reads the survivors from a mutation-testing report (mutation-testing-report-schema).
 import json { Json }
-import ./source { Excerpt, Location, Source }
+import ./source { Location, Source }
 
-// A mutant is identified by its change and the lines that it's in. A report's ids are left out,
-// since the next run may give the same id to another mutant. The order of the fields is the order
-// that breaks ties.
-pub data Mutant {
-  file: Text,
-  location: Location,
-  operator: Text,
-  original: Excerpt,
-  replacement: Text,
-}
+// A mutant is identified by its change and its file's whole text, whose digest is `source`. A
+// report's ids are left out, since the next run may give the same id to another mutant. The order
+// of the fields is the order that breaks ties.
+pub data Mutant { file: Text, location: Location, operator: Text, replacement: Text, source: Text }
 
 pub Mutant is Ordered
 
@@ -21,7 +15,7 @@ pub type Report { pub readonly survivors: List<Mutant>, pub readonly sources: Ma
     every a in @survivors[..later] { comes_before(a, b) }
   }
 
-  // The lines that identify a survivor are the ones at its place in its file.
+  // The text that identifies a survivor is its own file's, and its location is in that text.
   claim every mutant in @survivors { is_from(mutant, @sources) }
 
 // The order that NOTES.md gives. It's spelled out, so that it doesn't follow the order of any
@@ -37,13 +31,17 @@ pub spec fn comes_before(a: Mutant, b: Mutant) -> Bool {
   a.replacement < b.replacement
 }
 
-// Sorting also compares the original lines, but two mutants at one place have the same ones.
+// Sorting also compares the digests, but two mutants in one file have the same one.
 proof fn sorts_as_stated(a: Mutant, b: Mutant, sources: Map<Text, Source>) {
   claim if a < b and is_from(a, sources) and is_from(b, sources) { comes_before(a, b) }
 }
 
 spec fn is_from(mutant: Mutant, sources: Map<Text, Source>) -> Bool {
-  sources.get(mutant.file) is some(code) and code.excerpt(mutant.location) == mutant.original
+  sources.get(mutant.file) is some(code) and is_in(mutant, code)
+}
+
+spec fn is_in(mutant: Mutant, code: Source) -> Bool {
+  mutant.source == code.digest and code.excerpt(mutant.location) is not none
 }
 
 pub data InvalidReport { reason: Text }
@@ -107,9 +105,7 @@ fn survivors_in(file: Str, code: Source, entries: [RawMutant]) -> List<Mutant> {
   claim if succeeds { has_all(result, file, entries) }
   claim if succeeds {
     every mutant in result {
-      mutant.file == file
-        and is_listed(mutant, entries)
-        and code.excerpt(mutant.location) == mutant.original
+      mutant.file == file and is_listed(mutant, entries) and is_in(mutant, code)
     }
   }
 
@@ -150,22 +146,30 @@ spec fn reads_as(entry: RawMutant, mutant: Mutant) -> Bool {
 fn RawMutant.resolve(self, file: Str, code: Source) -> Mutant {
   claim fails == (code.excerpt(@location) is none or @replacement is none)
   claim if succeeds {
-    result.file == file and reads_as(self, result) and code.excerpt(@location) == result.original
+    result.file == file and reads_as(self, result) and is_in(result, code)
   }
 
   survivor = "the survivor at {file}:{@location.start.line}:{@location.start.column}"
-  excerpt = code.excerpt(@location)
-    else fail InvalidReport { reason: "{survivor} isn't inside its source" }
+  if code.excerpt(@location) is none {
+    fail InvalidReport { reason: "{survivor} isn't inside its source" }
+  }
+
   replacement = @replacement else fail InvalidReport { reason: "{survivor} has no replacement" }
   Mutant {
     file,
     location: @location,
     operator: @mutator_name,
-    original: excerpt,
     replacement: source.with_line_feeds(replacement),
+    source: code.digest,
   }
 }
 
 pub fn Mutant.title(self) -> Text {
   "{@file}:{@location.start.line}:{@location.start.column} {@operator}"
+}
+
+pub fn Report.has(self, mutant: Mutant) -> Bool {
+  claim result == @survivors.has(mutant)
+
+  @survivors.get(@survivors.partition_point(each => each < mutant)) == mutant
 }

@@ -1,7 +1,8 @@
 // Reports and mutants that several tests share.
 import json
+import ./ledger { MutantV1 }
 import ./report { Mutant }
-import ./source { Excerpt, Location, Position }
+import ./source { Excerpt, Location, Position, Source }
 
 // A mutant in a report that replaces the operator of "a + b" on this line.
 pub fn entry(line: Int, operator: Str, replacement: Str = "-", status: Str = "Survived") -> Text {
@@ -36,9 +37,18 @@ pub fn file_of(name: Str, text: Str, entries: [Text]) -> Text {
     + "]}"
 }
 
-// What `entry` reads as.
+// The source that `report_of` gives by default.
+pub fn code() -> Source { Source("a + b\n".repeat(3)) }
+
+// What `entry` reads as, in that source.
 pub fn mutant(line: Int, operator: Str, replacement: Str = "-") -> Mutant {
   location = Location { start: Position { line, column: 3 }, end: Position { line, column: 4 } }
+  Mutant { file: "a.js", location, operator, replacement, source: code().digest }
+}
+
+// What the first format saved for `entry(line, "Math")`.
+pub fn old_mutant(line: Int) -> MutantV1 {
+  Mutant { file, location, operator, replacement, .. } = mutant(line, "Math")
   original = Excerpt { before: "a ", inside: "+", after: " b" }
-  Mutant { file: "a.js", location, operator, original, replacement }
+  MutantV1 { file, location, operator, original, replacement }
 }

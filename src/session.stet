@@ -17,7 +17,7 @@ pub fn review(report: Report, path: Path, context: Size) {
   // Each choice is made from what the file held at the latest save.
   claim before triage.next_mutant(from, verdicts) {
     identical(from, report)
-      and last store.change_ledger(_, _, _) returned saved
+      and last store.change_ledger(_, _, _, _) returned saved
       and identical(verdicts, saved.verdicts)
   }
 
@@ -28,11 +28,11 @@ pub fn review(report: Report, path: Path, context: Size) {
       and identical(code, report.sources[shown.file])
   }
 
-  claim before store.save_note(_, _, noted, _, _) {
+  claim before store.save_note(_, _, _, noted, _, _) {
     last page.render(shown, _, _) returned _ and shown == noted
   }
 
-  claim before store.save_verdict(_, _, judged, verdict) {
+  claim before store.save_verdict(_, _, _, judged, verdict) {
     last page.render(shown, _, _) returned _
       and shown == judged
       and last ask.next_action returned answer
@@ -41,12 +41,12 @@ pub fn review(report: Report, path: Path, context: Size) {
 
   // What it says of a verdict comes from a save that has succeeded.
   claim before summary.outcome(mutant, verdict, _, ledger) {
-    last store.save_verdict(_, _, mutant, verdict) returned saved and identical(ledger, saved)
+    last store.save_verdict(_, _, _, mutant, verdict) returned saved and identical(ledger, saved)
   }
 
   if report.survivors.is_empty() { return }
 
-  var session = Session { report, path, context, ledger: store.resume_ledger(path) }
+  var session = Session { report, path, context, ledger: store.resume_ledger(path, report) }
   Console.print("{summary.progress(report.survivors, session.ledger)}\n")
   while triage.next_mutant(report, session.ledger.verdicts) is some(mutant) {
     verdict = session.examine(mutant) else return Console.print("")
@@ -82,7 +82,7 @@ fn Session.show(self, mutant: Mutant) {
 
 fn Session.edit_note(edit self, mutant: Mutant) {
   claim before Console.print(line) { line != "Saved the note." or store.save_note returned _ }
-  claim before store.save_note(_, known, _, opened, edited) {
+  claim before store.save_note(_, _, known, _, opened, edited) {
     identical(known, old @ledger) and last from_editor(opened) returned text and text == edited
   }
 
@@ -90,7 +90,7 @@ fn Session.edit_note(edit self, mutant: Mutant) {
   edited = from_editor(opened) else return
   if edited == opened { return Console.print("The note is unchanged.") }
 
-  @ledger = store.save_note(@path, @ledger, mutant, opened, edited) catch e {
+  @ledger = store.save_note(@path, @report, @ledger, mutant, opened, edited) catch e {
     // The editor's file is gone, so this is the only copy.
     Console.print("This note may not have been saved:\n{page.note(edited)}")
     fail e
@@ -123,8 +123,8 @@ fn from_editor(note: Str) -> Text? {
 
 fn Session.record(edit self, mutant: Mutant, verdict: Verdict) {
   proved require @report.survivors.has(mutant)
-  claim before store.save_verdict(_, known, _, _) { identical(known, old @ledger) }
+  claim before store.save_verdict(_, _, known, _, _) { identical(known, old @ledger) }
 
-  @ledger = store.save_verdict(@path, @ledger, mutant, verdict)
+  @ledger = store.save_verdict(@path, @report, @ledger, mutant, verdict)
   Console.print("{summary.outcome(mutant, verdict, @report.survivors, @ledger)}\n")
 }

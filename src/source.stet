@@ -1,4 +1,6 @@
 // Finds the text that a report's lines and columns point to.
+import codec
+import sha256
 
 // Both count from 1. A column counts UTF-16 code units, as the tools that write reports do.
 pub data Position { line: Int, column: Int }
@@ -8,14 +10,26 @@ pub Position is Ordered
 pub data Location { start: Position, end: Position }
 pub Location is Ordered
 
-pub type Source { pub readonly lines: List<Text> }
+// A file's whole text, with LF for every line end. `digest` stands for it wherever a copy for each
+// mutant would cost too much.
+pub type Source {
+  pub readonly text: Text,
+  pub readonly digest: Text,
+  pub readonly lines: List<Text>,
+}
+  claim @digest == digest_of(@text)
+
+pub fn digest_of(text: Str) -> Text { codec.hex(sha256.sha256(text)) }
 
 // The whole lines that a location touches, cut at its start and its end.
 pub data Excerpt { before: Text, inside: Text, after: Text }
 pub Excerpt is Ordered
 
-pub fn Source.new(text: Str) -> Source {
-  Source { lines: with_line_feeds(text).split('\n').map(line => copy line) }
+pub fn Source.new(written: Str) -> Source {
+  claim result.text == with_line_feeds(written)
+
+  text = with_line_feeds(written)
+  Source { digest: digest_of(text), lines: text.split('\n').map(line => copy line), text }
 }
 
 // Turns all that JavaScript counts as a line's end into LF.

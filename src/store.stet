@@ -1,6 +1,6 @@
 // The files of a session: the report, which is only read, and the ledger.
 import io
-import ./ledger { Ledger, Verdict, is_revision, keeps_verdicts }
+import ./ledger { Ledger, Verdict, is_revision, keeps_sources, keeps_verdicts }
 import ./report { Mutant, Report }
 
 // A file that can't be used. The message names it.
@@ -13,48 +13,63 @@ pub fn load_report(path: Path) -> Report {
   }
 }
 
-pub fn load_ledger(path: Path) -> Ledger {
+// Untied entries count as they would in a review of this report, but the file isn't changed.
+pub fn load_ledger(path: Path, report: Report) -> Ledger {
   contents = io.read(path) catch e {
     if e.reason is :missing { return Ledger() }
     fail FileProblem { message: e.unquoted() }
   }
 
-  decode(path, contents)
+  decode(path, contents).tied_to(report)
 }
 
-// Saves the file as it is, or makes an empty one. That makes it durable if an earlier session's
-// sync failed, and finds a file that can't be written before any work is put into a verdict.
-pub fn resume_ledger(path: Path) -> Ledger {
-  claim before rewrite(_, _, _, change) { change is :nothing }
+// Saves the file with nothing added, or makes an empty one. That ties its untied entries, makes it
+// durable if an earlier session's sync failed, and finds a file that can't be written before any
+// work is put into a verdict.
+pub fn resume_ledger(path: Path, report: Report) -> Ledger {
+  claim before rewrite(_, _, _, _, change) { change is :nothing }
 
-  change_ledger(path, Ledger(), :nothing)
+  change_ledger(path, report, Ledger(), :nothing)
 }
 
 // Returns what's on the disk afterward, which has another verdict for this mutant if another
 // session gave one first.
-pub fn save_verdict(path: Path, known: Ledger, mutant: Mutant, verdict: Verdict) -> Ledger {
+pub fn save_verdict(
+  path: Path,
+  report: Report,
+  known: Ledger,
+  mutant: Mutant,
+  verdict: Verdict,
+) -> Ledger {
   claim if succeeds { result.verdicts.has(mutant) }
-  claim before rewrite(_, _, from, change) {
+  claim before rewrite(_, _, _, from, change) {
     identical(from, known) and change == :verdict(mutant, verdict)
   }
 
-  change_ledger(path, known, :verdict(mutant, verdict))
+  change_ledger(path, report, known, :verdict(mutant, verdict))
 }
 
-pub fn save_note(path: Path, known: Ledger, mutant: Mutant, opened: Str, edited: Str) -> Ledger {
+pub fn save_note(
+  path: Path,
+  report: Report,
+  known: Ledger,
+  mutant: Mutant,
+  opened: Str,
+  edited: Str,
+) -> Ledger {
   claim if succeeds { change_ledger returned _ }
-  claim before rewrite(_, _, from, change) {
+  claim before rewrite(_, _, _, from, change) {
     identical(from, known) and change == :note(mutant, opened, edited)
   }
 
-  change_ledger(path, known, :note(mutant, opened, edited))
+  change_ledger(path, report, known, :note(mutant, opened, edited))
 }
 
 type Change = nothing | verdict(Mutant, Verdict) | note(Mutant, opened: Text, edited: Text)
 
 // Reads the file again, under a lock, so that what other sessions have saved is kept. `known` is
 // what the file last held, and stands in for it if it has been removed since.
-fn change_ledger(path: Path, known: Ledger, change: Change) -> Ledger {
+fn change_ledger(path: Path, report: Report, known: Ledger, change: Change) -> Ledger {
   // It returns only once the file is saved, and returns what was saved.
   claim if succeeds {
     io.update returned _ and last rewrite returned saved and identical(result, saved.ledger)
@@ -65,10 +80,10 @@ fn change_ledger(path: Path, known: Ledger, change: Change) -> Ledger {
   var ledger = Ledger()
   io.update(path, contents => {
     claim if succeeds {
-      last rewrite(_, contents, _, _) returned next and result == next.text.bytes
+      last rewrite(_, contents, _, _, _) returned next and result == next.text.bytes
     }
 
-    saved = rewrite(path, contents, known, change)
+    saved = rewrite(path, contents, report, known, change)
     ledger = saved.ledger
     saved.text.into_bytes()
   }) catch io.Error(e) {
@@ -81,7 +96,7 @@ fn change_ledger(path: Path, known: Ledger, change: Change) -> Ledger {
 data Saved { ledger: Ledger, text: Text }
 
 // Works out what the file should hold next. `contents` is none if it's missing.
-fn rewrite(path: Path, contents: [u8]?, known: Ledger, change: Change) -> Saved {
+fn rewrite(path: Path, contents: [u8]?, report: Report, known: Ledger, change: Change) -> Saved {
   // By `ledger.reads_back`, the next session then reads just what this one goes on with.
   claim if succeeds { result.text == result.ledger.encode() }
 
@@ -89,18 +104,22 @@ fn rewrite(path: Path, contents: [u8]?, known: Ledger, change: Change) -> Saved 
   claim succeeds == (contents is not some(had) or Ledger.decode(had) succeeds)
 
   claim if succeeds {
-    was = if contents is some(had) { Ledger.decode(had) } else { known }
+    was = (if contents is some(had) { Ledger.decode(had) } else { known }).tied_to(report)
     keeps_verdicts(was, result.ledger)
+      and keeps_sources(was, result.ledger)
+      and identical(result.ledger.untied, was.untied)
       and gives_only(change, was, result.ledger)
       and keeps_notes(change, was, result.ledger)
       and writes_note(change, was, result.ledger)
   }
 
-  var ledger = if contents is some(saved) { decode(path, saved) } else { copy known }
+  found = if contents is some(saved) { decode(path, saved) } else { copy known }
+  var ledger = found.tied_to(report)
   match change {
     :nothing => {}
-    :verdict(mutant, verdict) => ledger.judge(mutant, verdict)
-    :note(mutant, opened, edited) => ledger.revise_note(mutant, opened, edited)
+    :verdict(mutant, verdict) => ledger.judge(mutant, report.sources[mutant.file], verdict)
+    :note(mutant, opened, edited) =>
+      ledger.revise_note(mutant, report.sources[mutant.file], opened, edited)
   }
 
   Saved { text: ledger.encode(), ledger }

@@ -3,7 +3,7 @@ import unicode
 import ./estimate { Tally, is_percentage }
 import ./ledger { Ledger, Verdict }
 import ./page
-import ./report { Mutant }
+import ./report { Mutant, Report }
 import ./triage
 
 pub fn progress(survivors: [Mutant], ledger: Ledger) -> Text {
@@ -40,13 +40,15 @@ fn estimate_for(mutant: Mutant, survivors: [Mutant], ledger: Ledger) -> Text {
 }
 
 // Each survivor that has a verdict or a note, with its change on one line.
-pub fn findings(survivors: [Mutant], ledger: Ledger) -> Text {
+pub fn findings(report: Report, ledger: Ledger) -> Text {
   var text = ""
-  for mutant in survivors {
+  for mutant in report.survivors {
     (verdict, note) = (ledger.verdicts.get(mutant), ledger.note(mutant))
     if verdict is none and note.is_empty() { continue }
 
-    change = "{one_line(mutant.original.inside)} -> {one_line(mutant.replacement)}"
+    original = report.sources[mutant.file].excerpt(mutant.location)
+      else panic("a survivor is inside its source")
+    change = "{one_line(original.inside)} -> {one_line(mutant.replacement)}"
     text.add(
       page.printable("{(verdict?.name else "unreviewed").pad_end(10)}  {mutant.title()}: {change}")
     )

@@ -1,9 +1,9 @@
-import ./samples { mutant }
+import ./samples { code, mutant }
 
 test "an operator that has only had a skip is at 50%" {
   survivors = [mutant(1, "Math"), mutant(2, "Logic")]
   var ledger = Ledger()
-  ledger.judge(survivors[0], :skip)
+  ledger.judge(survivors[0], code(), :skip)
   expect outcome(survivors[0], :skip, survivors, ledger)
     == "Saved as skip. Math is now at 50.0%. Reviewed 1 of 2 survivors."
   expect outcome(survivors[0], :killable, survivors, ledger)
@@ -19,7 +19,9 @@ test "the printed table matches a simple model" (drawn: List<Drawn>) {
   var survivors = List<Mutant>(), ledger = Ledger()
   for at, each in drawn {
     if each.is_survivor { survivors.push(mutant(at + 1, each.operator.name)) }
-    if each.verdict is some(verdict) { ledger.judge(mutant(at + 1, each.operator.name), verdict) }
+    if each.verdict is some(verdict) {
+      ledger.judge(mutant(at + 1, each.operator.name), code(), verdict)
+    }
   }
 
   if survivors.is_empty() { return }
