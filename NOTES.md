@@ -39,6 +39,8 @@
   file, location, operator, replacement and own lines. The first review that has such a survivor ties
   it to that report's text as it starts. Until then it's kept under `untied`, and stays there if a
   merge by hand has given that survivor another. The program that wrote that format can't read this one.
+- A file isn't called changed for lapsed notes or untied verdicts alone. An untied verdict that applies
+  counts as one on this text, even for `--status`.
 - A report is refused if a survivor has no replacement, or its location isn't in its source. Columns
   count UTF-16 code units. Lines end as in JavaScript, so U+0085 doesn't end one, though it does in C#.
 - A verdicts file that's damaged, empty, has two verdicts for a mutant or lacks an entry's source is

@@ -24,7 +24,9 @@ each line of input is an answer:
 **Any edit to a file makes all of its verdicts and notes lapse.** One applies only if the file's name,
 the location, the operator and the replacement are the same, and so is the file's whole source, apart
 from the kind of line end. Lapsed ones stay saved, aren't listed or counted, and apply again if that
-text comes back. Changes to other files, or to mutants' statuses, make nothing lapse.
+text comes back. Changes to other files, or to mutants' statuses, make nothing lapse. As a review or
+`--status` starts, standard error names each file that has survivors, and has verdicts on other texts
+but none on this one.
 
 In the verdicts file, each entry has its `file` and its `location`. Its `source` is the SHA-256 of the
 text that was judged, which is kept once, under `sources`.

@@ -32,7 +32,11 @@ fn run(options: Options) {
   }
 
   ledger = store.load_ledger(options.verdicts.path(), report)
-  if options.status { io.write_stdout(summary.findings(report, ledger)) }
+  if options.status {
+    session.warn_of_changes(report, ledger)
+    io.write_stdout(summary.findings(report, ledger))
+  }
+
   io.write_stdout(summary.estimates(report.survivors, ledger))
 }
 

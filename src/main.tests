@@ -160,11 +160,17 @@ fn write_reports() {
 
 const heading = "Operator        Equivalent  Killable  Skipped  Left  Estimate\n"
 
+fn changed(file: Str) -> Text {
+  "survivors: {file} has changed, so its earlier verdicts don't apply\n"
+}
+
 test "a verdict doesn't pass to another function that takes its line" with scenarios {
   with_tool(() => {
     write_reports()
     _ = run_command("first verdicts", input: "e\n")
-    expect run_command("admin verdicts -C 1", input: "k\nq\n").stdout
+    review = run_command("admin verdicts -C 1", input: "k\nq\n")
+    expect review.exit_code == 0 and review.stderr == changed("a.js")
+    expect review.stdout
       == "Reviewed 0 of 2 survivors.\n\na.js:2:10 BooleanLiteral\n\n"
         + "1   function isAdmin() \{\n2 -   return true;\n  +   return false;\n3   }\n\n{question}"
         + "Saved as killable. BooleanLiteral is now at 33.3%. Reviewed 1 of 2 survivors.\n\n"
@@ -180,9 +186,22 @@ test "a verdict doesn't pass to another function that takes its line" with scena
         + "Reviewed 1 of 2 survivors.\n",
     }
 
-    expect run_command("longer verdicts --status").stdout
-      == "{heading}BooleanLiteral           0         0        0     1     50.0%\n"
-        + "Reviewed 0 of 1 survivor.\n"
+    expect run_command("longer verdicts --status") == CommandResult {
+      stdout: "{heading}BooleanLiteral           0         0        0     1     50.0%\n"
+        + "Reviewed 0 of 1 survivor.\n",
+      stderr: changed("a.js"),
+    }
+  })
+}
+
+test "changed files are named in order, and can't send commands to the terminal" with scenarios {
+  with_tool(() => {
+    names = ["b.js", "my é.js", "a\n\u{1b}[31m.js"]
+    write_file("report", report_on(names.map(name => returning_true(name, is_cached, [2]))))
+    _ = run_command("report verdicts", input: "e\nk\ns\n")
+    write_file("report", report_on(names.map(name => returning_true(name, is_admin, [2]))))
+    expect run_command("report verdicts {each("", "--status")}").stderr
+      == changed("a\u{fffd}\u{fffd}[31m.js") + changed("b.js") + changed("my é.js")
   })
 }
 
@@ -208,9 +227,11 @@ test "an old verdict is tied to a text by the first review in which it applies" 
         + "Reviewed 1 of 1 survivor.\n",
     }
 
-    expect run_command("admin verdicts --status").stdout
-      == "{heading}BooleanLiteral           0         0        0     2     50.0%\n"
-        + "Reviewed 0 of 2 survivors.\n"
+    expect run_command("admin verdicts --status") == CommandResult {
+      stdout: "{heading}BooleanLiteral           0         0        0     2     50.0%\n"
+        + "Reviewed 0 of 2 survivors.\n",
+      stderr: changed("a.js"),
+    }
   })
 }
 
@@ -788,6 +809,17 @@ fn Model.start_review(edit self, survivors: [Judged]) {
   }
 }
 
+fn Model.warnings(self, survivors: [Judged]) -> Text {
+  var text = ""
+  for file in ["0.js", "1.js"] {
+    current = survivors.first_where(each => each.file == file) else continue
+    judged = @verdicts.keys().filter(each => each.file == file).map(each => each.change)
+    if not judged.is_empty() and not judged.has(current.change) { text.add(changed(file)) }
+  }
+
+  text
+}
+
 // What `--status` should list before its table.
 fn Model.listing(self, survivors: [Judged]) -> Text {
   var text = ""
@@ -819,7 +851,8 @@ test "verdicts and notes apply to the text that was judged, and to no other" (
         model.notes[noted] = "note {at}"
       }
 
-      _ = run_command("report verdicts", input: "{run.verdict?.name else "quit"}\n")
+      review = run_command("report verdicts", input: "{run.verdict?.name else "quit"}\n")
+      expect review.stderr == model.warnings(survivors)
       if (offered, run.verdict) is (some(judged), some(verdict)) {
         model.verdicts[judged] = verdict
       }
@@ -833,6 +866,7 @@ test "verdicts and notes apply to the text that was judged, and to no other" (
       seen.start_review(survivors)
       status = run_command("report verdicts --status")
       expect status.stdout.cut_text("Operator").0.trim() == seen.listing(survivors).trim()
+      expect status.stderr == seen.warnings(survivors)
     }
 
     expect saved().verdicts.size == model.verdicts.size and saved().notes.size == model.notes.size

@@ -47,10 +47,19 @@ pub fn review(report: Report, path: Path, context: Size) {
   if report.survivors.is_empty() { return }
 
   var session = Session { report, path, context, ledger: store.resume_ledger(path, report) }
+  warn_of_changes(report, session.ledger)
   Console.print("{summary.progress(report.survivors, session.ledger)}\n")
   while triage.next_mutant(report, session.ledger.verdicts) is some(mutant) {
     verdict = session.examine(mutant) else return Console.print("")
     session.record(mutant, verdict)
+  }
+}
+
+pub fn warn_of_changes(report: Report, ledger: Ledger) {
+  for file in summary.changed_files(report, ledger) {
+    io.print_error(
+      "survivors: {page.printable(file)} has changed, so its earlier verdicts don't apply"
+    )
   }
 }
 

@@ -11,6 +11,23 @@ pub fn progress(survivors: [Mutant], ledger: Ledger) -> Text {
   "Reviewed {reviewed.with_commas()} of {survivors.size.with_noun("survivor", "survivors")}."
 }
 
+// The files, in order of name, that have survivors and have verdicts on other texts alone.
+pub fn changed_files(report: Report, ledger: Ledger) -> List<Text> {
+  var judged = Set<Text>(), unchanged = Set<Text>()
+  for mutant, _ in ledger.verdicts {
+    judged.add(mutant.file)
+    if report.sources.get(mutant.file)?.digest == mutant.source { unchanged.add(mutant.file) }
+  }
+
+  var files = List<Text>()
+  for mutant in report.survivors {
+    if judged.has(mutant.file) and not unchanged.has(mutant.file) { files.push(mutant.file) }
+  }
+
+  files.dedup()
+  files
+}
+
 // The line that follows a verdict. `ledger` is what the file held after the save.
 pub fn outcome(mutant: Mutant, verdict: Verdict, survivors: [Mutant], ledger: Ledger) -> Text {
   proved require survivors.has(mutant) and ledger.verdicts.has(mutant)
