@@ -9,10 +9,6 @@
   down, taking the estimate as the chance of "equivalent". So one operator's mutants all tie.
 - **Which input?** SPEC.md names no format. It's the JSON report of the Stryker tools
   (mutation-testing-report-schema), which holds both the mutants and their source.
-- **Do very long lines matter?** SPEC.md gives no sizes. Each survivor holds a copy of its own lines,
-  in memory and in the verdicts file. 2,000 survivors on one line of 24 KB take 55 MB, and 16,000 on
-  one of 190 KB take 3 GB. The alternative is to keep a hash of the lines, which changes the verdicts
-  file's format, and is best decided with the question above.
 - **Should a wrong answer in a pipe stop the session?** Today it's asked again, as a person would be.
   So after a typo in a list of answers, the rest go to other mutants than were meant. The alternative
   is to exit with 1, which would also stop a program that answers as it reads.
@@ -43,6 +39,8 @@
   counts as one on this text, even for `--status`.
 - A report is refused if a survivor has no replacement, or its location isn't in its source. Columns
   count UTF-16 code units. Lines end as in JavaScript, so U+0085 doesn't end one, though it does in C#.
+- Neither memory nor the verdicts file grows with survivors times line length, though an untied entry
+  keeps its lines. Five verdicts among 16,000 survivors on one line take under 2 seconds and 200 MB.
 - A verdicts file that's damaged, empty, has two verdicts for a mutant or lacks an entry's source is
   refused and left alone. A source stays in the file after its last entry is deleted.
 - If the verdicts file is removed during a session, the session's next save makes it again, with all

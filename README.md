@@ -79,5 +79,5 @@ Each point ends with where its proof stops.
 - That a saved verdict or note survives kills, power cuts, a failing disk and a second session, on a
   simulated machine, and that two edits of a note at once are both kept.
 - A review of 100,000 survivors, against an exact model. Each verdict rewrites the whole file, which
-  takes about a third of a second at that size. Thousands of survivors on one line cost far more (see
-  the open questions).
+  takes about a third of a second at that size.
+- The time, the memory and the file's size with 16,000 survivors on one line.

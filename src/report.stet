@@ -41,7 +41,7 @@ spec fn is_from(mutant: Mutant, sources: Map<Text, Source>) -> Bool {
 }
 
 spec fn is_in(mutant: Mutant, code: Source) -> Bool {
-  mutant.source == code.digest and code.excerpt(mutant.location) is not none
+  mutant.source == code.digest and code.has(mutant.location)
 }
 
 pub data InvalidReport { reason: Text }
@@ -144,13 +144,13 @@ spec fn reads_as(entry: RawMutant, mutant: Mutant) -> Bool {
 }
 
 fn RawMutant.resolve(self, file: Str, code: Source) -> Mutant {
-  claim fails == (code.excerpt(@location) is none or @replacement is none)
+  claim fails == (not code.has(@location) or @replacement is none)
   claim if succeeds {
     result.file == file and reads_as(self, result) and is_in(result, code)
   }
 
   survivor = "the survivor at {file}:{@location.start.line}:{@location.start.column}"
-  if code.excerpt(@location) is none {
+  if not code.has(@location) {
     fail InvalidReport { reason: "{survivor} isn't inside its source" }
   }
 

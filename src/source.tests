@@ -49,3 +49,23 @@ test "an excerpt is a piece of the source, whatever the location" (text: Text, l
   excerpt = Source(text).excerpt(location) else return
   expect with_line_feeds(text).contains(excerpt.before + excerpt.inside + excerpt.after)
 }
+
+test "each column of a long line is found, unless it's inside a character" (pattern: [Piece; 3]) {
+  pieces = pattern.filter(piece => piece is not :line_feed | :cr_lf) + [Piece.letter]
+  line = spelled(pieces).repeat(150)
+  code = Source("{line}\nshort\n{line}")
+  var offsets = Map<Int, Int>(), column = 1, offset = 0
+  for char in line.chars {
+    offsets[column] = offset
+    column += if char == '😀' { 2 } else { 1 }
+    offset += char.utf8_size()
+  }
+
+  offsets[column] = line.size
+  for tried in 0..=column + 1 {
+    expect code.byte_offset(Position { line: 1, column: tried }) == offsets.get(tried)
+    expect code.byte_offset(Position { line: 3, column: tried }) == offsets.get(tried)
+    expect code.byte_offset(Position { line: 2, column: tried })
+      == if 1 <= tried <= 6 { tried - 1 } else { none }
+  }
+}

@@ -63,9 +63,9 @@ pub fn findings(report: Report, ledger: Ledger) -> Text {
     (verdict, note) = (ledger.verdicts.get(mutant), ledger.note(mutant))
     if verdict is none and note.is_empty() { continue }
 
-    original = report.sources[mutant.file].excerpt(mutant.location)
+    original = report.sources[mutant.file].inside(mutant.location)
       else panic("a survivor is inside its source")
-    change = "{one_line(original.inside)} -> {one_line(mutant.replacement)}"
+    change = "{one_line(original)} -> {one_line(mutant.replacement)}"
     text.add(
       page.printable("{(verdict?.name else "unreviewed").pad_end(10)}  {mutant.title()}: {change}")
     )
