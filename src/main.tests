@@ -98,6 +98,27 @@ test "only a verdict is saved" with scenarios {
   })
 }
 
+test "a typo among piped answers stops the review" with scenarios {
+  with_tool(() => {
+    expect run_command("report verdicts -C 0", input: "k\n\nkilable\ne\n") == CommandResult {
+      exit_code: 1,
+      stdout: "Reviewed 0 of 3 survivors.\n\n"
+        + "a.js:1:3 Math\n\n1 - a + b\n  + a - b\n\n{question}"
+        + "Saved as killable. Math is now at 33.3%. Reviewed 1 of 3 survivors.\n\n"
+        + "a.js:3:3 Logic\n\n3 - a + b\n  + a - b\n\n{question}{question}",
+      stderr: "survivors: unknown answer: kilable\n",
+    }
+
+    expect run_command("report verdicts --status") == CommandResult {
+      stdout: "killable    a.js:1:3 Math: + -> -\n\n"
+        + "Operator  Equivalent  Killable  Skipped  Left  Estimate\n"
+        + "Logic              0         0        0     1     50.0%\n"
+        + "Math               0         1        0     1     33.3%\n"
+        + "Reviewed 1 of 3 survivors.\n",
+    }
+  })
+}
+
 test "quitting and resuming changes nothing" (steps: [(Verdict, Bool); 7]) with scenarios {
   with_tool(() => {
     write_file("report", report_of(List.filled_by(8, i => entry(i + 1, "Op{i * i % 5}")), 8))
