@@ -119,6 +119,59 @@ test "a typo among piped answers stops the review" with scenarios {
   })
 }
 
+type PipedLine = verdict(Verdict) | blank | view | cut_short(Verdict) | other(List<u8>)
+
+fn PipedLine.bytes(self) -> List<u8> {
+  match self {
+    :verdict(verdict) => copy verdict.name.bytes
+    :blank => copy " \t".bytes
+    :view => copy "V".bytes
+    :cut_short(verdict) => copy verdict.name[..3].bytes
+    // No answer has a question mark.
+    :other(bytes) => concat([bytes.filter(byte => byte != '\n'), "?"])
+  }
+}
+
+test "just the piped verdicts before the first unknown line are saved" (lines: [PipedLine; 5])
+    with scenarios {
+  with_tool(() => {
+    write_file("report", report_of(List.filled_by(6, i => entry(i + 1, "Math")), 6))
+    line_end = each("\n", "\r\n")
+    session = start_command(
+      "PAGER= report verdicts",
+      piped_input: lines.flat_map(line => concat([line.bytes(), line_end])),
+      has_terminal: each(false, true),
+    )
+
+    unknown = lines.find_where(line => line is :cut_short(_) | :other(_))
+    expect session.wait_for_exit(1m) == if unknown is none { 0 } else { 1 }
+    expect (session.stdout() + session.terminal_output()).contains("Estimate") == (unknown is none)
+    expect saved().verdicts.values()
+      == lines[..unknown else lines.size].filter_map(line => if line is :verdict(verdict) {
+        verdict
+      } else {
+        none
+      })
+  })
+}
+
+test "a wrong answer that's typed on a terminal is asked again" with scenarios {
+  with_tool(() => {
+    (kind, is_logged) = each(("dumb", false), ("xterm", true))
+    session = start_command(
+      "TERM={kind} PAGER= report verdicts",
+      has_piped_output: is_logged,
+      has_terminal: true,
+    )
+    for line in ["", "kilable\n", "k\n", "q\n"] {
+      session.type_text(line)
+      _ = session.wait_for_exit(1s)
+    }
+
+    expect session.exit_code() == 0 and saved().verdicts.values() == [:killable]
+  })
+}
+
 test "quitting and resuming changes nothing" (steps: [(Verdict, Bool); 7]) with scenarios {
   with_tool(() => {
     write_file("report", report_of(List.filled_by(8, i => entry(i + 1, "Op{i * i % 5}")), 8))
