@@ -9,9 +9,6 @@
   down, taking the estimate as the chance of "equivalent". So one operator's mutants all tie.
 - **Which input?** SPEC.md names no format. It's the JSON report of the Stryker tools
   (mutation-testing-report-schema), which holds both the mutants and their source.
-- **Should a wrong answer in a pipe stop the session?** Today it's asked again, as a person would be.
-  So after a typo in a list of answers, the rest go to other mutants than were meant. The alternative
-  is to exit with 1, which would also stop a program that answers as it reads.
 
 ## Rules that must always hold
 1. No mutant gets two verdicts, and a verdict that I gave is never changed or dropped.
@@ -23,6 +20,7 @@
 6. A verdict stays with the change that I was shown, and never moves to another mutant. Once a verdict
    or a note is tied to a file's text, it never applies to any other text.
 7. No verdict or note is lost, whether it has lapsed or was saved in the first format.
+8. No answer that follows an unknown one in a pipe is ever saved.
 
 ## Other rules
 - Ties go by file name, then location, operator and replacement, whatever the report's order.
@@ -48,7 +46,8 @@
 - The menu takes a verdict only if what's typed is the start of its name, or if nothing is typed and
   the last key before Enter was Up or Down. If other keys land on one, it saves nothing and asks again.
 - On a terminal, an answer that's entered before its question is ignored, and I'm told so. If only
-  part of one is ignored, I'm asked to press Enter. Answers from a pipe or a file all count.
+  part of one is ignored, I'm asked to press Enter. None from a pipe or a file is ignored.
+- A blank line, or a wrong answer that's typed on a terminal, is asked again.
 - Several sessions may share a verdicts file. The first verdict on a mutant stands, and a session
   that gives a different one is told so. If two edit a note at once, both versions are kept.
 - A note can be written until its mutant has a verdict. It's saved as the editor closes, without
@@ -56,5 +55,5 @@
 - If the pager fails, the change is printed. If the editor fails, the review goes on.
 - The editor shares the program's input, so it may read answers that come from a pipe.
 - Control characters in a report or a note are shown as U+FFFD, and a tab as four spaces.
-- The exit code is 0 after a quit, 1 if a file can't be read or saved, and 2 for a wrong command line.
-  If the output's pipe is closed, as by `| head`, the program stops with 1 or 141.
+- The exit code is 0 after a quit, 1 if a file can't be read or saved or a piped answer is unknown, and
+  2 for a wrong command line. If the output's pipe is closed, as by `| head`, it's 1 or 141.

@@ -21,6 +21,9 @@ each line of input is an answer:
 
     printf 'killable\nskip\nquit\n' | tmp/survivors example/report.json tmp/verdicts.json
 
+If the input isn't a terminal, a line that's neither blank nor an answer stops the review with exit
+code 1. The verdicts before it stay saved.
+
 **Any edit to a file makes all of its verdicts and notes lapse.** One applies only if the file's name,
 the location, the operator and the replacement are the same, and so is the file's whole source, apart
 from the kind of line end. Lapsed ones stay saved, aren't listed or counted, and apply again if that

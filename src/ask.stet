@@ -16,18 +16,20 @@ pub table Action | letter: Str | label: Str {
   quit           | "q"         | "quit"
 }
 
+pub data UnknownAnswer { text: Text }
+
 // Asks by a menu on a terminal, and otherwise by plain lines. `title` names the mutant, since a
 // pager may have cleared it from the screen.
 pub fn next_action(title: Str) -> Action {
-  if not Terminal.is_terminal(:input) { return from_lines() }
+  if not Terminal.is_terminal(:input) { return from_lines(is_piped: true) }
   if not drop_early_answers() { return :quit }
 
   // The change went to standard output, so the question has to be asked there.
-  if not Terminal.is_terminal(:output) { return from_lines() }
+  if not Terminal.is_terminal(:output) { return from_lines(is_piped: false) }
 
   from_menu(title) catch e {
     match e {
-      terminal.NoTerminal(_) => from_lines()
+      terminal.NoTerminal(_) => from_lines(is_piped: false)
       screen_io.Interrupted(_) => :quit
       system.FsError(reason) => fail reason
     }
@@ -90,13 +92,16 @@ fn show_menu(title: Str) -> (Action, keys.Entry) {
   }
 }
 
-// Asks until it gets an answer. The end of the input means quit.
-fn from_lines() -> Action {
+// Asks until it gets an answer. The end of the input means quit. A pipe can't be asked again
+// after a wrong answer, since its next line was meant for the next mutant.
+fn from_lines(is_piped: Bool) -> Action {
   choices = Action.all.map(action => "[{action.letter}]{action.label[1..]}").join(", ")
   loop {
     Console.print("Verdict? {choices}")
     line = io.read_stdin_line(system.no_limit) else return :quit
-    if parse(line.utf8_lossy()) is some(action) { return action }
+    answer = line.utf8_lossy()
+    if parse(answer) is some(action) { return action }
+    if is_piped and not answer.is_blank() { fail UnknownAnswer { text: answer.trim() } }
   }
 }
 

@@ -3,6 +3,7 @@ import cli
 import io
 import system
 import user
+import ./ask
 import ./session
 import ./store
 import ./summary
@@ -46,6 +47,8 @@ fn main() -> u8 {
     return match e {
       store.FileProblem(problem) =>
         io.report(1, "survivors: {system.unquoted_line(problem.message)}")
+      ask.UnknownAnswer(answer) =>
+        io.report(1, "survivors: unknown answer: {system.unquoted_line(answer.text)}")
       io.Error(reason) => io.report(1, "survivors: {reason}")
       system.FsError(reason) => io.report(1, "survivors: the terminal failed: {reason}")
     }

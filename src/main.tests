@@ -91,7 +91,7 @@ test "a whole review" with scenarios {
 
 test "only a verdict is saved" with scenarios {
   with_tool(() => {
-    outcome = run_command("report verdicts", input: "\nequal\nv\nq\ne\n")
+    outcome = run_command("report verdicts", input: "\n \nv\nq\ne\n")
     expect outcome.exit_code == 0 and outcome.stdout.count(question) == 4
     expect outcome.stdout.count("a.js:1:3 Math\n") == 2
     expect saved() == Ledger()
@@ -116,6 +116,14 @@ test "a typo among piped answers stops the review" with scenarios {
         + "Math               0         1        0     1     33.3%\n"
         + "Reviewed 1 of 3 survivors.\n",
     }
+  })
+}
+
+test "an unknown answer is shown as it was written, but for control characters" with scenarios {
+  with_tool(() => {
+    (line, shown) = each(("equal", "equal"), (" Not Sure ", "Not Sure"), ("\u{1b}[2J", `\x1b[2J`))
+    expect run_command("report verdicts", input: line).stderr
+      == "survivors: unknown answer: {shown}\n"
   })
 }
 
