@@ -498,6 +498,14 @@ test "a verdict is picked by its first letters, or by the arrows" with scenarios
   })
 }
 
+test "the menu takes a capital" with scenarios {
+  with_tool(() => {
+    Exec.register("sh", pager())
+    press(start_on_terminal(), "K\r", "Saved as killable.")
+    expect saved().verdicts.values() == [:killable]
+  })
+}
+
 test "the first letters of the other choices give no verdict" with scenarios {
   with_tool(() => {
     Exec.register("sh", pager())
