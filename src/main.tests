@@ -490,6 +490,8 @@ test "a verdict is picked by its first letters, or by the arrows" with scenarios
       ("{down}{down}", :equivalent),
       ("{up}{up}{up}", :killable),
       ("\u{10}\u{10}", :skip),
+      ("\u{1b}OA\u{1b}OA", :skip),
+      ("il\u{1b}[1;5Dk", :killable),
     )
 
     Exec.register("sh", pager())
@@ -503,6 +505,40 @@ test "the menu takes a capital" with scenarios {
     Exec.register("sh", pager())
     press(start_on_terminal(), "K\r", "Saved as killable.")
     expect saved().verdicts.values() == [:killable]
+  })
+}
+
+// The capitals in a key's escape sequence aren't letters, and have to stay as they are.
+table Stroke   | small: Str                 | capital: Str {
+  e            | "e"                        | "E"
+  k            | "k"                        | "K"
+  s            | "s"                        | "S"
+  q            | "q"                        | "Q"
+  n            | "n"                        | "N"
+  word         | "kill"                     | "KiLL"
+  paste        | "\u{1b}[200~sk\u{1b}[201~" | "\u{1b}[200~SK\u{1b}[201~"
+  erase        | backspace                  | backspace
+  arrow        | up                         | up
+  keypad_arrow | "\u{1b}OB"                 | "\u{1b}OB"
+  word_left    | "\u{1b}[1;5D"              | "\u{1b}[1;5D"
+}
+
+// Returns the verdicts that the keys give, and whether they end the session.
+fn outcome_of(keys: Str) -> (List<Verdict>, Bool) {
+  write_file("verdicts", Ledger().encode())
+  session = start_on_terminal()
+  session.type_text("{keys}\r")
+  has_ended = session.wait_for_exit(1s) is not none
+  session.signal(:kill)
+  (saved().verdicts.values(), has_ended)
+}
+
+test "the menu does with capitals what it does with small letters" (strokes: [Stroke?; 3])
+    with scenarios {
+  with_tool(() => {
+    Exec.register("sh", pager())
+    expect outcome_of(strokes.filter_map(stroke => stroke?.capital).join(""))
+      == outcome_of(strokes.filter_map(stroke => stroke?.small).join(""))
   })
 }
 
@@ -523,7 +559,7 @@ test "keys that only land on a verdict save nothing, and the menu asks again" wi
   with_tool(() => {
     Exec.register("sh", pager())
     session = start_on_terminal()
-    keys = each("qn", "b", "p", "é", " ", "k{backspace}", "q{down}", page_up)
+    keys = each("qn", "QN", "b", "B", "p", "é", " ", "k{backspace}", "q{down}", page_up)
     press(session, "{keys}\r", "Nothing was saved.")
     expect saved() == Ledger()
     press(session, "k\r", "Saved as killable.")

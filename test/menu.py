@@ -36,13 +36,14 @@ def saved():
 
 MENU = b"view again"
 press(b"", MENU)
-for keys in b"qn", b" ", b"k" + BACKSPACE:
+for keys in b"qn", b"QN", b" ", b"k" + BACKSPACE:
     press(keys + b"\r", b"Nothing was saved.", MENU)
     assert saved() == [], keys
 
 # The second answer comes before its question.
 press(b"k\re\r", b"Saved as killable.", b"Ignored what was typed", MENU)
 press(UP + UP + b"\r", b"Saved as skip.", MENU)
-press(b"q\r", b"Reviewed 2 of 6 survivors.")
+press(b"E\r", b"Saved as equivalent.", MENU)
+press(b"q\r", b"Reviewed 3 of 6 survivors.")
 assert os.waitpid(child, 0)[1] == 0
-assert saved() == ["killable", "skip"]
+assert saved() == ["killable", "skip", "equivalent"]
