@@ -43,8 +43,9 @@
   refused and left alone. A source stays in the file after its last entry is deleted.
 - If the verdicts file is removed during a session, the session's next save makes it again, with all
   that it held at that session's last save.
-- The menu takes a verdict only if what's typed is the start of its name, or if nothing is typed and
-  the last key before Enter was Up or Down. If other keys land on one, it saves nothing and asks again.
+- The menu takes a verdict only if what's typed is the start of its name, in either case, or if
+  nothing is typed and the last key before Enter was Up or Down. If other keys land on one, it saves
+  nothing and asks again. Capitals are shown as small letters.
 - On a terminal, an answer that's entered before its question is ignored, and I'm told so. If only
   part of one is ignored, I'm asked to press Enter. None from a pipe or a file is ignored.
 - A blank line, or a wrong answer that's typed on a terminal, is asked again.

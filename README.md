@@ -13,7 +13,7 @@ The first file is a JSON report as Stryker writes it (mutation-testing-report-sc
 [example/report.json](example/report.json). The second is created if it's missing. `--context 20`
 shows 20 lines on each side of a change, in place of 8.
 
-In the menu, use the arrows or type a first letter, and press Enter. If other keys land on a
+In the menu, use the arrows or type a first letter in either case, and press Enter. If other keys land on a
 verdict, it isn't saved, and you're asked again. `note` opens a note on the mutant in $VISUAL or
 $EDITOR, and `view again` goes back to $PAGER. Esc quits. **Every verdict is final, even a skip.** To
 take one back, delete its entry from the verdicts file. If the input or the output isn't a terminal,

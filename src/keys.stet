@@ -1,23 +1,41 @@
 // Keeps track of what the reviewer pressed in a menu. The menu matches loosely, and doesn't say how
 // it came to its choice: "qn" is found in "equivalent", and a space or an erased letter leaves the
-// cursor on the first row.
+// cursor on the first row. It also matches by case once a capital is typed, so it's given none.
 import screen_io { ScreenIo }
 import extra/tui
 
 // The menu's tasks share this. It's apart from the Recorder, since what's shared can't wait.
 pub port Pressed {
-  add(bytes: [u8])
+  // Returns the bytes as they were kept, with small letters for the capitals that were typed.
+  add(bytes: [u8]) -> List<u8>
   entry() -> Entry
 }
 
 pub shared type KeyLog { pub bytes: List<u8> = [] }
 
 pub KeyLog is Pressed {
-  fn add(edit self, bytes: [u8]) { @bytes.extend(bytes) }
+  fn add(edit self, bytes: [u8]) -> List<u8> {
+    for byte in bytes {
+      is_capital = byte is 'A'..='Z' and not ends_inside_escape(@bytes)
+      @bytes.push(if is_capital { byte.lower_ascii() } else { byte })
+    }
+
+    copy @bytes.last_items(bytes.size)
+  }
+
   fn entry(self) -> Entry { Entry.of(@bytes) }
 }
 
-// Passes every call on to the terminal, and adds what's read to `Pressed`.
+const parameter_bytes = ascii_set("0123456789;:")
+
+// A letter that follows these bytes is part of a key's code, as in Up's ESC [ A or ESC O A.
+fn ends_inside_escape(bytes: [u8]) -> Bool {
+  last = bytes.find_last_where(byte => not parameter_bytes.has(byte)) else return false
+  start = bytes[..last + 1]
+  bytes.ends_with("\u{1b}") or start.ends_with("\u{1b}[") or start.ends_with("\u{1b}O")
+}
+
+// Passes every call on to the terminal, and what's read through `Pressed`.
 pub data Recorder {}
 
 pub Recorder is ScreenIo {
@@ -25,8 +43,7 @@ pub Recorder is ScreenIo {
 
   fn read(self, max_bytes: Size) -> ScreenIo.read {
     input = ScreenIo.read(max_bytes)
-    if input is :bytes(bytes) { Pressed.add(bytes) }
-    input
+    if input is :bytes(bytes) { :bytes(Pressed.add(bytes)) } else { input }
   }
 }
 
