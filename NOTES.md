@@ -1,15 +1,5 @@
 # Notes
 
-## Open questions
-- **Is a skip final?** SPEC.md lists skip among the verdicts, and says that no mutant gets two. So a
-  skip is saved like the others and the mutant isn't offered again. It moves no estimate. If a skip
-  was meant as "ask me later", this has to change.
-- **Which estimate?** SPEC.md names none. It's (equivalent + 1) / (equivalent + killable + 2), over
-  an operator's survivors. A mutant's expected change is how far its verdict would move that, up or
-  down, taking the estimate as the chance of "equivalent". So one operator's mutants all tie.
-- **Which input?** SPEC.md names no format. It's the JSON report of the Stryker tools
-  (mutation-testing-report-schema), which holds both the mutants and their source.
-
 ## Rules that must always hold
 1. No mutant gets two verdicts, and a verdict that I gave is never changed or dropped.
 2. Each operator's estimated equivalence rate is between 0 and 1.
@@ -23,6 +13,9 @@
 8. No answer that follows an unknown one in a pipe is ever saved.
 
 ## Other rules
+- A mutant's expected change is how far its verdict would move its operator's estimate, up or down,
+  taking the estimate as the chance of "equivalent". So one operator's mutants all tie.
+- A skip moves no estimate, and its mutant isn't offered again.
 - Ties go by file name, then location, operator and replacement, whatever the report's order.
 - A location is ordered by its start and then its end, and text by its UTF-8 bytes.
 - A percentage is rounded to a tenth, with halves going up, so it can read 0.0% or 100.0% after

@@ -35,7 +35,7 @@ In the verdicts file, each entry has its `file` and its `location`. Its `source`
 text that was judged, which is kept once, under `sources`.
 
 An operator's estimate is (equivalent + 1) / (equivalent + killable + 2), so it starts at 50%.
-[NOTES.md](NOTES.md) has the finer rules, and the open questions.
+[NOTES.md](NOTES.md) has the finer rules.
 
 ## What's proved
 Each point ends with where its proof stops.
