@@ -19,19 +19,11 @@ pub type Ledger {
     keeps_verdicts(old self, self) and keeps_sources(old self, self)
   }
 
-pub Ledger is Json {
-  is_saved = true
-  version = 2
-  fn upgrade(take old: LedgerV1) -> Ledger {
-    claim identical(result.untied, old)
-
-    Ledger { verdicts: Map(), notes: Map(), untied: old, sources: Map() }
-  }
-}
+pub Ledger is Json { is_saved = true }
 
 // The first format knew a mutant by its own lines, and not by its file's whole text.
 pub data LedgerV1 { verdicts: Map<MutantV1, Verdict>, notes: Map<MutantV1, Text> }
-pub LedgerV1 is Json
+pub LedgerV1 is Json { is_saved = true }
 
 pub data MutantV1 {
   file: Text,
@@ -147,7 +139,22 @@ fn MutantV1.survivor_in(self, report: Report) -> Mutant? {
 
 pub fn Ledger.encode(self) -> Text { json.pretty(json.encode(self)) + "\n" }
 
-pub fn Ledger.decode(contents: [u8]) -> Ledger { json.decode_saved<Ledger>(contents) }
+// Reads either format. With a `version` and an `upgrade`, json wouldn't promise `reads_back`.
+pub fn Ledger.decode(contents: [u8]) -> Ledger {
+  // All of a file in the first format is kept.
+  claim if json.decode_saved<Ledger>(contents) fails
+      and json.decode_saved<LedgerV1>(contents) returns first {
+    succeeds and identical(result.untied, first)
+  }
+
+  json.decode_saved<Ledger>(contents) catch e {
+    untied = json.decode_saved<LedgerV1>(contents) catch as_first {
+      fail if json.parse(contents).root().get("sources") is none { as_first } else { e }
+    }
+
+    Ledger { ..Ledger(), untied }
+  }
+}
 
 // What's saved is always accepted again, and gives the same ledger.
 pub fn reads_back(ledger: Ledger) -> Bool {

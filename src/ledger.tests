@@ -71,3 +71,11 @@ test "an old entry that's merged in by hand doesn't replace a tied one, and isn'
   ledger.revise_note(mutant(1, "Math"), code(), "", "mine")
   expect ledger.tied_to(Report.parse(report_of([entry(1, "Math")]))) == ledger
 }
+
+test "damage is reported in terms of the file's own format" {
+  var ledger = Ledger()
+  ledger.judge(mutant(1, "Math"), code(), :killable)
+  first = LedgerV1 { verdicts: Map.of_pairs([(old_mutant(1), Verdict.killable)]), notes: Map() }
+  damaged = each(ledger.encode(), json.encode(first)).replace("killable", "unsure")
+  expect Ledger.decode(damaged) fails json.Error { path: "verdicts[0][1]", .. }
+}

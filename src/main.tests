@@ -437,7 +437,8 @@ test "a verdicts file that can't be trusted is left as it is" with scenarios {
       sound.replace(`"line": 3`, `"line": 1`).replace("Logic", "Math"),
       sound.replace(`"notes"`, `"verdicts": [], "notes"`),
       sound.replace("\"{code().digest}\":", `"other":`),
-      sound.replace(`"stet_version": 2`, each(`"stet_version": 3`, `"other": 2`)),
+      sound.replace(`"sources"`, `"other": 2, "sources"`),
+      old_file.replace("equivalent", "unsure"),
     )
 
     write_file("verdicts", damaged)

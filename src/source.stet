@@ -93,6 +93,15 @@ pub fn Source.excerpt(self, location: Location) -> Excerpt? {
 
 // Returns just the text between the location's start and its end.
 pub fn Source.inside(self, location: Location) -> Text? {
+  claim (result is not none) == @has(location)
+  claim if result is some(text) {
+    Location { start, end } = location
+    @byte_offset(start) is some(from)
+      and @byte_offset(end) is some(to)
+      and @lines[start.line - 1][..from] + text + @lines[end.line - 1][to..]
+        == @lines[start.line - 1..end.line].join("\n")
+  }
+
   Location { start, end } = location
   if end < start { return none }
 
@@ -101,7 +110,12 @@ pub fn Source.inside(self, location: Location) -> Text? {
   if start.line == end.line { return first[from..to] }
 
   var text = copy first[from..]
-  for line in @lines[start.line..end.line - 1] { text.add("\n{line}") }
+  for at in start.line..end.line - 1 {
+    invariant first[..from] + text == @lines[start.line - 1..at].join("\n")
+
+    text.add("\n" + @lines[at])
+  }
+
   text + "\n" + last[..to]
 }
 
