@@ -21,6 +21,9 @@ pub data UnknownAnswer { text: Text }
 // Asks by a menu on a terminal, and otherwise by plain lines. `title` names the mutant, since a
 // pager may have cleared it from the screen.
 pub fn next_action(title: Str) -> Action {
+  claim before from_lines(is_piped) { is_piped or Terminal.is_terminal(:input) returned true }
+  claim if succeeds { from_lines never failed }
+
   if not Terminal.is_terminal(:input) { return from_lines(is_piped: true) }
   if not drop_early_answers() { return :quit }
 
@@ -95,6 +98,20 @@ fn show_menu(title: Str) -> (Action, keys.Entry) {
 // Asks until it gets an answer. The end of the input means quit. A pipe can't be asked again
 // after a wrong answer, since its next line was meant for the next mutant.
 fn from_lines(is_piped: Bool) -> Action {
+  // From a pipe, only blank lines are passed over.
+  claim before io.read_stdin_line(_) {
+    not is_piped or every io.read_stdin_line returned passed {
+      passed is some(line) and line.utf8_lossy().is_blank()
+    }
+  }
+
+  // A verdict is what the latest line says.
+  claim if succeeds and result is not :quit {
+    last io.read_stdin_line returned latest
+      and latest is some(line)
+      and parse(line.utf8_lossy()) == result
+  }
+
   choices = Action.all.map(action => "[{action.letter}]{action.label[1..]}").join(", ")
   loop {
     Console.print("Verdict? {choices}")

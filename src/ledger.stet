@@ -16,7 +16,7 @@ pub type Ledger {
   claim every mutant, _ in @verdicts { @sources.has(mutant.source) }
   claim every mutant, _ in @notes { @sources.has(mutant.source) }
   claim every method {
-    keeps_verdicts(old self, self) and keeps_sources(old self, self)
+    keeps_verdicts(old self, self) and keeps_sources(old @sources, @sources)
   }
 
 pub Ledger is Json { is_saved = true }
@@ -38,9 +38,9 @@ pub spec fn keeps_verdicts(was: Ledger, now: Ledger) -> Bool {
 }
 
 // No text is dropped or changed, and a new one is under its own digest.
-pub spec fn keeps_sources(was: Ledger, now: Ledger) -> Bool {
-  (every digest, text in was.sources { now.sources.get(digest) == text })
-    and (every digest, text in now.sources { was.sources.has(digest) or digest == digest_of(text) })
+pub spec fn keeps_sources(was: Map<Text, Text>, now: Map<Text, Text>) -> Bool {
+  (every digest, text in was { now.get(digest) == text })
+    and (every digest, text in now { was.has(digest) or digest == digest_of(text) })
 }
 
 pub fn Ledger.new() -> Ledger {
@@ -60,12 +60,12 @@ pub fn Ledger.judge(edit self, mutant: Mutant, code: Source, verdict: Verdict) {
 
   claim identical(@notes, old @notes) and identical(@untied, old @untied)
 
-  @keep_source(code)
+  keep_source(edit @sources, code)
   if not @verdicts.has(mutant) { @verdicts[mutant] = verdict }
 }
 
-fn Ledger.keep_source(edit self, code: Source) {
-  if not @sources.has(code.digest) { @sources[code.digest] = code.text }
+fn keep_source(edit sources: Map<Text, Text>, code: Source) {
+  if not sources.has(code.digest) { sources[code.digest] = code.text }
 }
 
 pub fn Ledger.note(self, mutant: Mutant) -> Str { @notes.get(mutant) else "" }
@@ -89,7 +89,7 @@ pub fn Ledger.revise_note(edit self, mutant: Mutant, code: Source, opened: Str, 
     "{current}\n\n{edited}"
   }
 
-  @keep_source(code)
+  keep_source(edit @sources, code)
   if revised.is_empty() { _ = @notes.swap_remove(mutant) } else { @notes[mutant] = revised }
 }
 
@@ -101,30 +101,95 @@ pub spec fn is_revision(was: Str, opened: Str, edited: Str, now: Str) -> Bool {
 // Ties each untied verdict and note that applies to a survivor to the text that the report gives.
 // One stays untied if that survivor has another already, which takes a merge by hand.
 pub fn Ledger.tied_to(take self, report: Report) -> Ledger {
-  var ledger = self
-  untied = replace(edit ledger.untied, LedgerV1 { verdicts: Map(), notes: Map() })
-  for judged, verdict in untied.verdicts {
-    if judged.survivor_in(report) is some(mutant) and not ledger.verdicts.has(mutant) {
-      ledger.judge(mutant, report.sources[mutant.file], verdict)
+  claim ties(old @untied.verdicts, old @verdicts, result.untied.verdicts, result.verdicts, report)
+  claim ties(old @untied.notes, old @notes, result.untied.notes, result.notes, report)
+  claim keeps_sources(old @sources, result.sources)
+
+  var verdicts = take @verdicts, notes = take @notes, sources = take @sources
+  untied = LedgerV1 {
+    verdicts: tie(@untied.verdicts, edit verdicts, edit sources, report),
+    notes: tie(@untied.notes, edit notes, edit sources, report),
+  }
+
+  Ledger { verdicts, notes, untied, sources }
+}
+
+// Adds the entries that apply to `tied`, and returns the rest.
+fn tie<T: Equal + Copy + Owned>(
+  untied: Map<MutantV1, T>,
+  edit tied: Map<Mutant, T>,
+  edit sources: Map<Text, Text>,
+  report: Report,
+) -> Map<MutantV1, T> {
+  claim ties(untied, old tied, result, tied, report)
+  claim keeps_sources(old sources, sources)
+  claim every mutant, _ in tied { (old tied).has(mutant) or sources.has(mutant.source) }
+
+  var left = Map<MutantV1, T>()
+  for first, value in untied {
+    invariant every mutant, kept in old tied { tied.get(mutant) == kept }
+    invariant every done, _ in left { untied.has(done) and not _rest.has(done) }
+    invariant every mutant, _ in tied {
+      (old tied).has(mutant)
+        or (sources.has(mutant.source)
+          and any done, _ in untied { not _rest.has(done) and done.survivor_in(report) == mutant })
+    }
+
+    invariant every done, given in untied {
+      _rest.has(done)
+        or if done.survivor_in(report) is some(mutant) and not (old tied).has(mutant) {
+          tied.get(mutant) == given and not left.has(done)
+        } else {
+          left.get(done) == given
+        }
+    }
+
+    invariant keeps_sources(old sources, sources)
+
+    if first.survivor_in(report) is some(mutant) and not tied.has(mutant) {
+      keep_source(edit sources, report.sources[mutant.file])
+      tied[mutant] = value
     } else {
-      ledger.untied.verdicts[judged] = verdict
+      left[first] = value
     }
   }
 
-  for noted, note in untied.notes {
-    if noted.survivor_in(report) is some(mutant) and not ledger.notes.has(mutant) {
-      ledger.keep_source(report.sources[mutant.file])
-      ledger.notes[mutant] = note
-    } else {
-      ledger.untied.notes[noted] = note
-    }
-  }
+  left
+}
 
-  ledger
+// No entry is lost, changed or made up, and an untied one moves just if it applies to a survivor
+// that has none.
+spec fn ties<T: Equal + Copy + Owned>(
+  untied: Map<MutantV1, T>,
+  tied: Map<Mutant, T>,
+  now_untied: Map<MutantV1, T>,
+  now_tied: Map<Mutant, T>,
+  report: Report,
+) -> Bool {
+  (every mutant, value in tied { now_tied.get(mutant) == value })
+    and (every first, value in untied {
+      if first.survivor_in(report) is some(mutant) and not tied.has(mutant) {
+        now_tied.get(mutant) == value and not now_untied.has(first)
+      } else {
+        now_untied.get(first) == value
+      }
+    })
+    and (every first, _ in now_untied { untied.has(first) })
+    and (every mutant, _ in now_tied {
+      tied.has(mutant) or any first, _ in untied { first.survivor_in(report) == mutant }
+    })
 }
 
 // Returns the survivor that has the same place, change and lines, if there is one.
 fn MutantV1.survivor_in(self, report: Report) -> Mutant? {
+  claim every mutant: Mutant {
+    (result == mutant)
+      == (report.survivors.has(mutant)
+        and (mutant.file, mutant.location, mutant.operator, mutant.replacement)
+          == (@file, @location, @operator, @replacement)
+        and report.sources[mutant.file].excerpt(mutant.location) == @original)
+  }
+
   code = try report.sources.get(@file)
   mutant = Mutant {
     file: @file,

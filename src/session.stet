@@ -39,6 +39,9 @@ pub fn review(report: Report, path: Path, context: Size) {
       and answer.name == verdict.name
   }
 
+  // Nothing is saved after an unknown answer.
+  claim before store.change_ledger(_, _, _, _) { ask.next_action never failed }
+
   // What it says of a verdict comes from a save that has succeeded.
   claim before summary.outcome(mutant, verdict, _, ledger) {
     last store.save_verdict(_, _, _, mutant, verdict) returned saved and identical(ledger, saved)

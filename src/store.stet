@@ -106,7 +106,7 @@ fn rewrite(path: Path, contents: [u8]?, report: Report, known: Ledger, change: C
   claim if succeeds {
     was = (if contents is some(had) { Ledger.decode(had) } else { known }).tied_to(report)
     keeps_verdicts(was, result.ledger)
-      and keeps_sources(was, result.ledger)
+      and keeps_sources(was.sources, result.ledger.sources)
       and identical(result.ledger.untied, was.untied)
       and gives_only(change, was, result.ledger)
       and keeps_notes(change, was, result.ledger)

@@ -13,19 +13,38 @@ pub fn progress(survivors: [Mutant], ledger: Ledger) -> Text {
 
 // The files, in order of name, that have survivors and have verdicts on other texts alone.
 pub fn changed_files(report: Report, ledger: Ledger) -> List<Text> {
+  claim every file: Text {
+    result.has(file)
+      == (report.survivors.any(mutant => mutant.file == file)
+        and (any mutant, _ in ledger.verdicts { mutant.file == file })
+        and (every mutant, _ in ledger.verdicts {
+          mutant.file != file or mutant.source != report.sources[file].digest
+        }))
+  }
+
+  claim result.is_sorted()
+
   var judged = Set<Text>(), unchanged = Set<Text>()
   for mutant, _ in ledger.verdicts {
+    invariant every file: Text {
+      judged.has(file)
+        == any done, _ in ledger.verdicts { not _rest.has(done) and done.file == file }
+    }
+
+    invariant every file: Text {
+      unchanged.has(file) == any done, _ in ledger.verdicts {
+        not _rest.has(done)
+          and done.file == file
+          and report.sources.get(file)?.digest == done.source
+      }
+    }
+
     judged.add(mutant.file)
     if report.sources.get(mutant.file)?.digest == mutant.source { unchanged.add(mutant.file) }
   }
 
-  var files = List<Text>()
-  for mutant in report.survivors {
-    if judged.has(mutant.file) and not unchanged.has(mutant.file) { files.push(mutant.file) }
-  }
-
-  files.dedup()
-  files
+  surviving = Set.of(report.survivors.map(mutant => copy mutant.file))
+  judged.keys().filter(file => surviving.has(file) and not unchanged.has(file)).sorted()
 }
 
 // The line that follows a verdict. `ledger` is what the file held after the save.
