@@ -68,6 +68,13 @@ pub fn warn_of_changes(report: Report, ledger: Ledger) {
 
 // Returns none if the reviewer quits.
 fn Session.examine(edit self, mutant: Mutant) -> Verdict? {
+  claim if succeeds and result is some(verdict) {
+    last page.render(shown, _, _) returned _
+      and shown == mutant
+      and last ask.next_action returned answer
+      and answer.name == verdict.name
+  }
+
   @show(mutant)
   loop {
     match ask.next_action(page.printable(mutant.title())) {
