@@ -25,7 +25,8 @@
 - A verdict or a note in the first format, which kept no source, applies to a survivor with the same
   file, location, operator, replacement and own lines. The first review that has such a survivor ties
   it to that report's text as it starts. Until then it's kept under `untied`, and stays there if a
-  merge by hand has given that survivor another. The program that wrote that format can't read this one.
+  merge by hand has given that survivor another. One whose mutant is now killed isn't tied.
+- Once a review has saved the file, the program that wrote the first format refuses it.
 - A file isn't called changed for lapsed notes or untied verdicts alone. An untied verdict that applies
   counts as one on this text, even for `--status`.
 - A report is refused if a survivor has no replacement, or its location isn't in its source. Columns
@@ -41,7 +42,8 @@
   nothing and asks again. Capitals are shown as small letters.
 - On a terminal, an answer that's entered before its question is ignored, and I'm told so. If only
   part of one is ignored, I'm asked to press Enter. None from a pipe or a file is ignored.
-- A blank line, or a wrong answer that's typed on a terminal, is asked again.
+- A blank line, or a wrong answer that's typed on a terminal, is asked again. An unknown answer in a
+  pipe is printed without the blanks around it, and with its control characters escaped.
 - Several sessions may share a verdicts file. The first verdict on a mutant stands, and a session
   that gives a different one is told so. If two edit a note at once, both versions are kept.
 - A note can be written until its mutant has a verdict. It's saved as the editor closes, without

@@ -13,8 +13,8 @@ The first file is a JSON report as Stryker writes it (mutation-testing-report-sc
 [example/report.json](example/report.json). The second is created if it's missing. `--context 20`
 shows 20 lines on each side of a change, in place of 8.
 
-In the menu, use the arrows or type a first letter in either case, and press Enter. If other keys land on a
-verdict, it isn't saved, and you're asked again. `note` opens a note on the mutant in $VISUAL or
+In the menu, use the arrows or type a first letter in either case, and press Enter. If other keys land
+on a verdict, it isn't saved, and you're asked again. `note` opens a note on the mutant in $VISUAL or
 $EDITOR, and `view again` goes back to $PAGER. Esc quits. **Every verdict is final, even a skip.** To
 take one back, delete its entry from the verdicts file. If the input or the output isn't a terminal,
 each line of input is an answer:
@@ -42,8 +42,8 @@ Each point ends with where its proof stops.
 
 - **The survivors.** If a report is accepted, the list has every mutant that it marks `Survived`,
   nothing else, and no repeats. It's in order of file name, location, operator and replacement, and
-  each one's lines come from the source that the report gives. That valid reports are accepted, and
-  how line ends and columns are read, is only tested.
+  each one is known by the SHA-256 of the whole source that the report gives for its file. That valid
+  reports are accepted, and how line ends and columns are read, is only tested.
 - **The next mutant** is unreviewed, has the largest expected change, and is the first in that order
   among those that tie. There's none only when every survivor has a verdict. A session chooses from
   the verdicts that the file held at its latest save, so another session's may have come since.
@@ -55,30 +55,44 @@ Each point ends with where its proof stops.
 - **The answer.** The menu gives a verdict only if the typed text starts its name, or if there's no
   text and the last key was an arrow. A session lays out only the mutant that was chosen, in its own
   file's source, and saves a verdict or a note only for that one. The verdict is the latest answer,
-  and the note is the editor's latest text. Working out the text and the last key from the terminal's
-  bytes, reading answers by lines and getting the text from the editor are only tested.
-- **Saving.** Every save keeps all the verdicts that it read from the file, and all the notes but one
-  that was edited. If the file is missing, it keeps those that the session holds. It adds no verdict
-  but the one that was given, and ignores a mutant's second. An edited note gets the new text, and
-  keeps the file's too if that changed meanwhile. A file that can't be read as verdicts isn't
+  and the note is the editor's latest text. From a pipe, only blank lines are passed over, and nothing
+  is saved after an unknown answer. Working out the text and the last key from the terminal's bytes,
+  which words are answers, an unknown one's message and exit code, and getting the text from the
+  editor are only tested.
+- **Saving.** Every save keeps all the verdicts and sources that it read from the file, lapsed or not,
+  and all the notes but one that was edited. If the file is missing, it keeps those that the session
+  holds. Apart from tying old ones, it adds no verdict but the one that was given, and ignores a
+  mutant's second. A source that it adds is under its own SHA-256. An edited note gets the new text,
+  and keeps the file's too if that changed meanwhile. A file that can't be read as verdicts isn't
   replaced, and what's written always reads back the same. A verdict or a note is called saved only
   after its save has succeeded. `--status` never saves. Apart from your pager and editor, and the
   editor's draft, nothing else writes a file. That a save goes to the file that you named, that the
   disk keeps it and that sessions take turns is only tested.
+- **The text that was judged.** A verdict counts toward the estimates and the next choice only for the
+  survivor with its file, place, change and SHA-256, and the verdicts file has a source for every tied
+  entry. A file is called changed just when it has survivors, and verdicts on other texts alone. This
+  takes it that no two texts have the same SHA-256. Which entries `--status` lists, which note is
+  shown, and printing the warning, are only tested.
+- **Files in the first format** are read with nothing left out. An old verdict or note is tied just
+  when a survivor has its file, place, change and lines, and has none yet. The others are kept as they
+  were. Every save does this. A review saves before it chooses its first mutant. That `--status`
+  counts old entries is only tested.
 
 ## What's checked at run time
 - Expected changes are compared in 128 bits. An overflow would stop the program, and not choose the
   wrong mutant. That takes over 30 million verdicts on one operator.
 - That a location's columns cut its lines between characters.
+- That an entry is saved with its own mutant's source, and that a file that's read has every entry's.
 
 ## What's only tested
 - The page, the pager, the editor and `--status`'s list, and how control characters are shown.
-- That each choice in the menu can be picked, on a simulated terminal and a real one.
+- That each choice in the menu can be picked, in either case, on a simulated terminal and a real one.
 - That every verdict is saved before the next question, and that a resumed session goes on as an
   unbroken one would.
 - That a question is asked only where its change was shown, and that on a terminal, an answer that's
   entered before its question is ignored.
-- That verdicts and notes lapse, come back and are tied as a model says, over drawn histories of reports.
+- That verdicts and notes lapse, come back and are tied as a model says, over drawn histories of
+  reports.
 - That a saved verdict or note survives kills, power cuts, a failing disk and a second session, on a
   simulated machine, and that two edits of a note at once are both kept.
 - A review of 100,000 survivors, against an exact model. Each verdict rewrites the whole file, which
