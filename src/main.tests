@@ -153,7 +153,8 @@ test "just the piped verdicts before the first unknown line are saved" (lines: [
 
     unknown = lines.find_where(line => line is :cut_short(_) | :other(_))
     expect session.wait_for_exit(1m) == if unknown is none { 0 } else { 1 }
-    expect (session.stdout() + session.terminal_output()).contains("Estimate") == (unknown is none)
+    printed = session.stdout() + session.terminal_output()
+    expect printed.lines().any(line => line.starts_with("Operator ")) == (unknown is none)
     expect saved().verdicts.values()
       == lines[..unknown else lines.size].filter_map(line => if line is :verdict(verdict) {
         verdict
