@@ -1,5 +1,10 @@
 # Notes
 
+## Open questions
+- Two mutants of one file and one judged text can match the same survivor, if one's stretch is cut
+  short by the text's start and the other's by its end. The ticket doesn't say which counts. Today
+  it's the first by location.
+
 ## Rules that must always hold
 1. No mutant gets two verdicts, and a verdict that I gave is never changed or dropped.
 2. Each operator's estimated equivalence rate is between 0 and 1.
@@ -7,10 +12,14 @@
    always break the same way.
 4. Once I'm told that a verdict or a note is saved, it survives a quit, a crash or a power cut.
 5. When I resume, I have the same verdicts and estimates as before I quit.
-6. A verdict stays with the change that I was shown, and never moves to another mutant. Once a verdict
-   or a note is tied to a file's text, it never applies to any other text.
+6. Apart from the copies that `--carry` makes, a verdict never reaches another mutant than the one
+   that I was shown. Once a verdict or a note is tied to a file's text, it never applies to any other.
 7. No verdict or note is lost, whether it has lapsed or was saved in the first format.
 8. No answer that follows an unknown one in a pipe is ever saved.
+9. A verdict or a note is carried only by `--carry`, and only to a survivor that it matches.
+10. Carrying never changes or removes a saved verdict or note, and a second carry straight after it
+    carries nothing.
+11. A carry is saved whole or not at all, and before I'm told of it. A preview writes nothing.
 
 ## Other rules
 - A mutant's expected change is how far its verdict would move its operator's estimate, up or down,
@@ -23,10 +32,20 @@
 - Only the status `Survived` counts. `NoCoverage` mutants aren't offered.
 - Mutants that make the same change at the same place, by the same operator, are one mutant.
 - A verdict or a note in the first format, which kept no source, applies to a survivor with the same
-  file, location, operator, replacement and own lines. The first review that has such a survivor ties
-  it to that report's text as it starts. Until then it's kept under `untied`, and stays there if a
-  merge by hand has given that survivor another. One whose mutant is now killed isn't tied.
-- Once a review has saved the file, the program that wrote the first format refuses it.
+  file, location, operator, replacement and own lines. The first review or carry that has such a
+  survivor ties it to that report's text as it starts. Until then it's kept under `untied`, and stays
+  there if a merge by hand has given that survivor another. One whose mutant is now killed isn't tied.
+  An untied entry is never carried.
+- Once a review or a carry has saved the file, the program that wrote the first format refuses it,
+  even if nothing was carried. A program from before `--carry` refuses a file with a carried verdict.
+- A mutant's own lines run from its start's line to its end's, even if it ends in column 1. An empty
+  file has no lines, so its mutants are carried only by a rename.
+- A file with no survivors still counts when a renamed file's text is looked for.
+- Nothing is carried by its stretch from a source that was edited by hand, so that it no longer has
+  its SHA-256, or from an entry whose location isn't in its source.
+- A carried verdict or note that I delete is carried again by the next carry, unless the survivor has
+  a verdict by then. A verdict that I give in its place isn't marked as carried.
+- Carrying 100,000 verdicts takes under ten seconds. So do 16,000 on one line, in under 200 MB.
 - A file isn't called changed for lapsed notes or untied verdicts alone. An untied verdict that applies
   counts as one on this text, even for `--status`.
 - A report is refused if a survivor has no replacement, or its location isn't in its source. Columns
@@ -44,8 +63,9 @@
   part of one is ignored, I'm asked to press Enter. None from a pipe or a file is ignored.
 - A blank line, or a wrong answer that's typed on a terminal, is asked again. An unknown answer in a
   pipe is printed without the blanks around it, and with its control characters escaped.
-- Several sessions may share a verdicts file. The first verdict on a mutant stands, and a session
-  that gives a different one is told so. If two edit a note at once, both versions are kept.
+- Several sessions and carries may share a verdicts file. The first verdict on a mutant stands, and a
+  session that gives a different one is told so. If a note changes while it's in my editor, both
+  versions are kept.
 - A note can be written until its mutant has a verdict. It's saved as the editor closes, without
   the blanks at its end, and an empty one is removed. If the save fails, the note is printed.
 - If the pager fails, the change is printed. If the editor fails, the review goes on.
