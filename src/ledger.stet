@@ -7,9 +7,12 @@ pub type Verdict = equivalent | killable | skip
 
 // A Map has room for only one verdict for each mutant. `sources` has the texts that were judged, by
 // their digests. `untied` has what the first format saved, until it's tied to a text.
+// `sources` is in the order that the texts came in, which decides between lapsed mutants in a
+// carry.
 pub type Ledger {
   pub readonly verdicts: Map<Mutant, Verdict>,
   pub readonly notes: Map<Mutant, Text>,
+  pub readonly carried: Set<Mutant> = Set(),  // the mutants whose verdicts are copies
   pub readonly untied: LedgerV1,
   pub readonly sources: Map<Text, Text>,
 }
@@ -19,7 +22,10 @@ pub type Ledger {
     keeps_verdicts(old self, self) and keeps_sources(old @sources, @sources)
   }
 
-pub Ledger is Json { is_saved = true }
+pub Ledger is Json {
+  is_saved = true
+  omits_defaults = true
+}
 
 // The first format knew a mutant by its own lines, and not by its file's whole text.
 pub data LedgerV1 { verdicts: Map<MutantV1, Verdict>, notes: Map<MutantV1, Text> }
@@ -68,6 +74,23 @@ fn keep_source(edit sources: Map<Text, Text>, code: Source) {
   if not sources.has(code.digest) { sources[code.digest] = code.text }
 }
 
+// What a survivor gets from the lapsed mutant `origin`.
+pub data Transfer { origin: Mutant, survivor: Mutant, verdict: Verdict?, note: Text? }
+
+// `code` is the source that the survivor was read from.
+pub fn Ledger.receive(edit self, transfer: Transfer, code: Source) {
+  require transfer.survivor.source == code.digest
+
+  Transfer { survivor, .. } = transfer
+  keep_source(edit @sources, code)
+  if transfer.verdict is some(verdict) and not @verdicts.has(survivor) {
+    @verdicts[survivor] = verdict
+    @carried.add(survivor)
+  }
+
+  if transfer.note is some(note) and not @notes.has(survivor) { @notes[survivor] = note }
+}
+
 pub fn Ledger.note(self, mutant: Mutant) -> Str { @notes.get(mutant) else "" }
 
 // Replaces the note `opened` with `edited`. If another session has changed the note since it was
@@ -105,13 +128,16 @@ pub fn Ledger.tied_to(take self, report: Report) -> Ledger {
   claim ties(old @untied.notes, old @notes, result.untied.notes, result.notes, report)
   claim keeps_sources(old @sources, result.sources)
 
+  // A verdict that was deleted by hand mustn't leave its mark for the mutant's next one.
+  carried = @carried.filter(mutant => @verdicts.has(mutant))
+
   var verdicts = take @verdicts, notes = take @notes, sources = take @sources
   untied = LedgerV1 {
     verdicts: tie(@untied.verdicts, edit verdicts, edit sources, report),
     notes: tie(@untied.notes, edit notes, edit sources, report),
   }
 
-  Ledger { verdicts, notes, untied, sources }
+  Ledger { verdicts, notes, carried, untied, sources }
 }
 
 // Adds the entries that apply to `tied`, and returns the rest.

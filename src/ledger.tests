@@ -79,3 +79,26 @@ test "damage is reported in terms of the file's own format" {
   damaged = each(ledger.encode(), json.encode(first)).replace("killable", "unsure")
   expect Ledger.decode(damaged) fails json.Error { path: "verdicts[0][1]", .. }
 }
+
+fn transfer_to(survivor: Mutant, verdict: Verdict?, note: Text?) -> Transfer {
+  Transfer { origin: Mutant { ..survivor, source: "lapsed" }, survivor, verdict, note }
+}
+
+test "a copy replaces nothing, and only a copied verdict is marked" {
+  (judged, fresh, noted) = (mutant(1, "Math"), mutant(2, "Math"), mutant(3, "Math"))
+  var ledger = Ledger()
+  ledger.judge(judged, code(), :skip)
+  ledger.revise_note(judged, code(), "", "mine")
+  ledger.receive(transfer_to(judged, :killable, "copy"), code())
+  ledger.receive(transfer_to(fresh, :killable, none), code())
+  ledger.receive(transfer_to(noted, none, "copy"), code())
+  ledger.judge(fresh, code(), :equivalent)
+  expect ledger.verdicts == Map.of_pairs([(judged, Verdict.skip), (fresh, :killable)])
+  expect ledger.notes.values() == ["mine", "copy"] and ledger.carried.keys() == [fresh]
+  expect Ledger.decode(ledger.encode()) == ledger
+}
+
+test "a file with nothing carried is written as it was before there were carries" {
+  expect json.encode(Ledger())
+    == `{"verdicts":[],"notes":[],"untied":{"verdicts":[],"notes":[]},"sources":{}}`
+}

@@ -5,7 +5,7 @@ import server/scenarios {
   CommandResult, HostProcess, becomes_true, check_all_or_nothing, power_loss, read_file,
   run_command, start_command, write_file,
 }
-import ./ledger { Ledger, LedgerV1, MutantV1, Verdict }
+import ./ledger { Ledger, LedgerV1, MutantV1, Transfer, Verdict }
 import ./samples { code, entry, file_of, mutant, old_mutant, report_of, report_on }
 
 // Runs a test's commands on a machine that has a report with three survivors.
@@ -36,6 +36,19 @@ test "the status has the saved verdicts and notes, and the estimates" with scena
 
         """,
     }
+  })
+}
+
+test "the status marks a carried verdict, and still does after a review" with scenarios {
+  (origin, survivor) = (mutant(2, "Math"), mutant(1, "Math"))
+  var ledger = Ledger()
+  ledger.receive(Transfer { origin, survivor, verdict: :killable, note: "Why?" }, code())
+  with_tool(() => {
+    write_file("verdicts", ledger.encode())
+    _ = run_command("report verdicts", input: "e\n")
+    expect run_command("report verdicts --status").stdout.starts_with(
+      "killable    a.js:1:3 Math: + -> - (carried)\n  | Why?\nequivalent  a.js:3:3 Logic: + -> -\n\n"
+    )
   })
 }
 

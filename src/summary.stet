@@ -88,6 +88,7 @@ pub fn findings(report: Report, ledger: Ledger) -> Text {
     text.add(
       page.printable("{(verdict?.name else "unreviewed").pad_end(10)}  {mutant.title()}: {change}")
     )
+    if ledger.carried.has(mutant) { text.add(" (carried)") }
     text.add("\n{page.note(note)}")
   }
 
