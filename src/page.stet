@@ -7,10 +7,7 @@ import ./source { Source }
 // source that the mutant was read from.
 pub fn render(mutant: Mutant, code: Source, context: Size) -> Text {
   (first, last) = (mutant.location.start.line, mutant.location.end.line)
-
-  // The empty line after a final line feed isn't context.
-  line_count = if code.lines.last() == "" { code.lines.size - 1 } else { code.lines.size }
-  shown_end = max(last, min(last + context, line_count))
+  shown_end = max(last, min(last + context, code.written_lines().size))
   width = "{shown_end}".size
 
   var page = "{printable(mutant.title())}\n\n"

@@ -68,6 +68,11 @@ pub fn with_line_feeds(text: Str) -> Text {
   text.replace("\r\n", "\n").replace("\r", "\n").replace("\u{2028}", "\n").replace("\u{2029}", "\n")
 }
 
+// Leaves out the empty line after a final line feed, which only a location's edge can be on.
+pub fn Source.written_lines(self) -> [Text] {
+  @lines[..if @lines.last() == "" { @lines.size - 1 } else { @lines.size }]
+}
+
 // Returns false if the location is backward, or isn't in the source.
 pub fn Source.has(self, location: Location) -> Bool {
   location.start <= location.end
