@@ -1,4 +1,4 @@
-// Matches lapsed mutants to survivors, and works out what each survivor gets.
+// Matches lapsed mutants to survivors, and copies their verdicts and notes.
 import ./ledger { Ledger, Transfer, Verdict }
 import ./report { Mutant, Report }
 import ./source { Location, Position, Source }
@@ -7,8 +7,14 @@ import ./stretch { Finder }
 // How many lines a stretch has on each side of its mutant's own.
 const margin = 3
 
-// Lists what a carry copies, in the order of the survivors.
-pub fn transfers(report: Report, ledger: Ledger) -> List<Transfer> {
+// Returns what was copied, in the order of the survivors.
+pub fn apply(edit ledger: Ledger, report: Report) -> List<Transfer> {
+  planned = transfers(report, ledger)
+  for each in planned { ledger.receive(each, report.sources[each.survivor.file]) }
+  planned
+}
+
+fn transfers(report: Report, ledger: Ledger) -> List<Transfer> {
   chosen = origins(report, ledger)
   report.survivors.filter_map(survivor => transfer(ledger, try chosen.get(survivor), survivor))
 }

@@ -1,9 +1,10 @@
-// survivors REPORT VERDICTS [--status] [--context LINES]
+// survivors REPORT VERDICTS [--status] [--carry] [--context LINES]
 import cli
 import io
 import system
 import user
 import ./ask
+import ./report { Report }
 import ./session
 import ./store
 import ./summary
@@ -14,10 +15,11 @@ claim never uses files except [files.read, store.change_ledger, user.any_pager, 
 
 // Reviews the mutants that survived a mutation-testing run.
 data Options {
-  report: cli.File,    // the run's JSON report, as Stryker writes it
+  report: cli.File,  // the run's JSON report, as Stryker writes it
   verdicts: cli.File,  // where verdicts are saved, and resumed from
-  status: Bool,        // print the verdicts, notes and estimates so far, and ask nothing
-  context: Size = 8,   // how many lines to show on each side of a change
+  status: Bool,  // print the verdicts, notes and estimates so far, and ask nothing
+  carry: Bool,  // copy lapsed verdicts and notes to code that has moved; --status previews it
+  context: Size = 8,  // how many lines to show on each side of a change
 }
 
 Options is cli.Cli {
@@ -28,6 +30,10 @@ fn run(options: Options) {
   claim if options.status { store.change_ledger never called }
 
   report = store.load_report(options.report.path())
+  if options.carry {
+    return run_carry(report, options.verdicts.path(), is_preview: options.status)
+  }
+
   if not options.status {
     session.review(report, options.verdicts.path(), options.context)
   }
@@ -39,6 +45,18 @@ fn run(options: Options) {
   }
 
   io.write_stdout(summary.estimates(report.survivors, ledger))
+}
+
+fn run_carry(report: Report, path: Path, is_preview: Bool) {
+  changed = if is_preview {
+    store.preview_carry(path, report)
+  } else {
+    store.save_carry(path, report)
+  }
+
+  session.warn_of_changes(report, changed.ledger)
+  io.write_stdout(summary.carried(changed.transfers, is_preview))
+  io.write_stdout(summary.estimates(report.survivors, changed.ledger))
 }
 
 fn main() -> u8 {

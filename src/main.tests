@@ -354,6 +354,72 @@ test "an old file that's put back during a session isn't judged again" with scen
   })
 }
 
+// What a review saved for isCached's mutant before there were carries.
+const judged_mutant = `{"file": "a.js", `
+  + `"location": {"start": {"line": 2, "column": 10}, "end": {"line": 2, "column": 14}}, `
+  + `"operator": "BooleanLiteral", "replacement": "false", `
+  + `"source": "d12f5c91600920cd53d1a88cb6a867b4a18572ab66a209001541928445e69573"}`
+
+const judged_file = `{"verdicts": [[`
+  + judged_mutant
+  + `, "equivalent"]], "notes": [[`
+  + judged_mutant
+  + `, "No caller can tell."]], "untied": {"verdicts": [], "notes": []}, "sources": {`
+  + `"d12f5c91600920cd53d1a88cb6a867b4a18572ab66a209001541928445e69573": `
+  + `"function isCached() {\n  return true;\n}\n"}}`
+
+test "a carry is previewed, made and then shown in the status" with scenarios {
+  with_tool(() => {
+    write_reports()
+    write_file("verdicts", judged_file)
+    line = "equivalent  a.js:5:10 BooleanLiteral, from a.js:2:10\n"
+    estimates = "\n{heading}BooleanLiteral           1         0        0     1     66.7%\n"
+      + "Reviewed 1 of 2 survivors.\n"
+
+    expect run_command("admin verdicts --carry --status")
+      == CommandResult { stdout: "{line}Would carry 1 verdict and 1 note.\n{estimates}" }
+    expect read_file("verdicts") == judged_file
+    expect run_command("admin verdicts --carry", input: "k\n")
+      == CommandResult { stdout: "{line}Carried 1 verdict and 1 note.\n{estimates}" }
+    expect run_command("admin verdicts --carry")
+      == CommandResult { stdout: "Carried 0 verdicts and 0 notes.\n{estimates}" }
+    expect run_command("admin verdicts --status") == CommandResult {
+      stdout: "equivalent  a.js:5:10 BooleanLiteral: true -> false (carried)\n"
+        + "  | No caller can tell.\n{estimates}",
+    }
+
+    // The originals are still there for their own text.
+    expect run_command("first verdicts --status").stdout.starts_with(
+      "equivalent  a.js:2:10 BooleanLiteral: true -> false\n  | No caller can tell.\n\n"
+    )
+  })
+}
+
+test "a carry needs a sound verdicts file, and otherwise writes nothing" with scenarios {
+  with_tool(() => {
+    options = each("--carry", "--carry --status")
+    write_file("report", report_of([entry(1, "Math", status: each("Survived", "Killed"))]))
+    expect_refusal("report verdicts {options}", "verdicts: no such file or folder")
+    expect read_file("verdicts") is none
+
+    damaged = each("", judged_file.replace("equivalent", "unsure"))
+    write_file("verdicts", damaged)
+    expect_refusal("report verdicts {options}", "verdicts: invalid verdicts file: ")
+    expect read_file("verdicts") == damaged
+  })
+}
+
+test "a carry's file names can't send commands to the terminal" with scenarios {
+  with_tool(() => {
+    write_file("report", report_on([returning_true("a\n\u{1b}.js", is_cached, [2])]))
+    _ = run_command("report verdicts", input: "k\n")
+    write_file("report", report_on([returning_true("b\u{1b}.js", is_cached, [2])]))
+    expect run_command("report verdicts --carry").stdout.starts_with(
+      "killable    b\u{fffd}.js:2:10 BooleanLiteral, from a\u{fffd}\u{fffd}.js:2:10\nCarried 1 "
+    )
+  })
+}
+
 test "a verdict is on the disk before the next question" with scenarios {
   with_tool(() => {
     session = start_command("report verdicts")

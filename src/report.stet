@@ -164,9 +164,9 @@ fn RawMutant.resolve(self, file: Str, code: Source) -> Mutant {
   }
 }
 
-pub fn Mutant.title(self) -> Text {
-  "{@file}:{@location.start.line}:{@location.start.column} {@operator}"
-}
+pub fn Mutant.place(self) -> Text { "{@file}:{@location.start.line}:{@location.start.column}" }
+
+pub fn Mutant.title(self) -> Text { "{@place()} {@operator}" }
 
 pub fn Report.has(self, mutant: Mutant) -> Bool {
   claim result == @survivors.has(mutant)

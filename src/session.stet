@@ -18,7 +18,7 @@ pub fn review(report: Report, path: Path, context: Size) {
   claim before triage.next_mutant(from, verdicts) {
     identical(from, report)
       and last store.change_ledger(_, _, _, _) returned saved
-      and identical(verdicts, saved.verdicts)
+      and identical(verdicts, saved.ledger.verdicts)
   }
 
   // Only the chosen mutant is shown, and a verdict or a note is only saved for that one.

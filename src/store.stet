@@ -1,6 +1,7 @@
 // The files of a session: the report, which is only read, and the ledger.
 import io
-import ./ledger { Ledger, Verdict, is_revision, keeps_sources, keeps_verdicts }
+import ./carry
+import ./ledger { Ledger, Transfer, Verdict, is_revision, keeps_sources, keeps_verdicts }
 import ./report { Mutant, Report }
 
 // A file that can't be used. The message names it.
@@ -29,7 +30,7 @@ pub fn load_ledger(path: Path, report: Report) -> Ledger {
 pub fn resume_ledger(path: Path, report: Report) -> Ledger {
   claim before rewrite(_, _, _, _, change) { change is :nothing }
 
-  change_ledger(path, report, Ledger(), :nothing)
+  change_ledger(path, report, Ledger(), :nothing).ledger
 }
 
 // Returns what's on the disk afterward, which has another verdict for this mutant if another
@@ -46,7 +47,7 @@ pub fn save_verdict(
     identical(from, known) and change == :verdict(mutant, verdict)
   }
 
-  change_ledger(path, report, known, :verdict(mutant, verdict))
+  change_ledger(path, report, known, :verdict(mutant, verdict)).ledger
 }
 
 pub fn save_note(
@@ -62,67 +63,91 @@ pub fn save_note(
     identical(from, known) and change == :note(mutant, opened, edited)
   }
 
-  change_ledger(path, report, known, :note(mutant, opened, edited))
+  change_ledger(path, report, known, :note(mutant, opened, edited)).ledger
 }
 
-type Change = nothing | verdict(Mutant, Verdict) | note(Mutant, opened: Text, edited: Text)
+// The matching is done under the file's lock, so it sees every verdict that came before it.
+pub fn save_carry(path: Path, report: Report) -> Changed {
+  change_ledger(path, report, Ledger(), :carry)
+}
+
+// Returns what `save_carry` would, but leaves the file alone.
+pub fn preview_carry(path: Path, report: Report) -> Changed {
+  contents = io.read(path) catch e { fail FileProblem { message: e.unquoted() } }
+  var ledger = decode(path, contents).tied_to(report)
+  transfers = carry.apply(edit ledger, report)
+  Changed { ledger, transfers }
+}
+
+type Change = nothing | verdict(Mutant, Verdict) | note(Mutant, opened: Text, edited: Text) | carry
+
+// The ledger after a change, and what was copied, if the change was a carry.
+pub data Changed { ledger: Ledger, transfers: List<Transfer> = [] }
 
 // Reads the file again, under a lock, so that what other sessions have saved is kept. `known` is
 // what the file last held, and stands in for it if it has been removed since.
-fn change_ledger(path: Path, report: Report, known: Ledger, change: Change) -> Ledger {
+fn change_ledger(path: Path, report: Report, known: Ledger, change: Change) -> Changed {
   // It returns only once the file is saved, and returns what was saved.
   claim if succeeds {
-    io.update returned _ and last rewrite returned saved and identical(result, saved.ledger)
+    io.update returned _ and last rewrite returned saved and identical(result, saved.changed)
   }
 
-  claim if succeeds and change is :verdict(mutant, _) { result.verdicts.has(mutant) }
+  claim if succeeds and change is :verdict(mutant, _) { result.ledger.verdicts.has(mutant) }
 
-  var ledger = Ledger()
+  var changed = Changed { ledger: Ledger() }
   io.update(path, contents => {
     claim if succeeds {
       last rewrite(_, contents, _, _, _) returned next and result == next.text.bytes
     }
 
     saved = rewrite(path, contents, report, known, change)
-    ledger = saved.ledger
+    changed = saved.changed
     saved.text.into_bytes()
   }) catch io.Error(e) {
     fail FileProblem { message: "couldn't save: {e.unquoted()}" }
   }
 
-  ledger
+  changed
 }
 
-data Saved { ledger: Ledger, text: Text }
+data Saved { changed: Changed, text: Text }
 
 // Works out what the file should hold next. `contents` is none if it's missing.
 fn rewrite(path: Path, contents: [u8]?, report: Report, known: Ledger, change: Change) -> Saved {
   // By `ledger.reads_back`, the next session then reads just what this one goes on with.
-  claim if succeeds { result.text == result.ledger.encode() }
+  claim if succeeds { result.text == result.changed.ledger.encode() }
 
-  // A damaged file isn't replaced, and a sound one isn't refused.
-  claim succeeds == (contents is not some(had) or Ledger.decode(had) succeeds)
+  // A damaged file isn't replaced, and a sound one isn't refused. Only a carry needs the file.
+  claim succeeds
+    == if contents is some(had) { Ledger.decode(had) succeeds } else { change is not :carry }
 
   claim if succeeds {
     was = (if contents is some(had) { Ledger.decode(had) } else { known }).tied_to(report)
-    keeps_verdicts(was, result.ledger)
-      and keeps_sources(was.sources, result.ledger.sources)
-      and identical(result.ledger.untied, was.untied)
-      and gives_only(change, was, result.ledger)
-      and keeps_notes(change, was, result.ledger)
-      and writes_note(change, was, result.ledger)
+    now = result.changed.ledger
+    keeps_verdicts(was, now)
+      and keeps_sources(was.sources, now.sources)
+      and identical(now.untied, was.untied)
+      and (change is :carry
+        or (gives_only(change, was, now)
+          and keeps_notes(change, was, now)
+          and writes_note(change, was, now)))
+  }
+
+  if contents is none and change is :carry {
+    fail FileProblem { message: io.error(path, :missing).unquoted() }
   }
 
   found = if contents is some(saved) { decode(path, saved) } else { copy known }
-  var ledger = found.tied_to(report)
+  var ledger = found.tied_to(report), transfers = List<Transfer>()
   match change {
     :nothing => {}
     :verdict(mutant, verdict) => ledger.judge(mutant, report.sources[mutant.file], verdict)
     :note(mutant, opened, edited) =>
       ledger.revise_note(mutant, report.sources[mutant.file], opened, edited)
+    :carry => transfers = carry.apply(edit ledger, report)
   }
 
-  Saved { text: ledger.encode(), ledger }
+  Saved { text: ledger.encode(), changed: Changed { ledger, transfers } }
 }
 
 // A mutant that had no verdict has the one that the change gives it, if any.

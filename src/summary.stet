@@ -1,7 +1,7 @@
 // What a review has found so far, as text.
 import unicode
 import ./estimate { Tally, is_percentage }
-import ./ledger { Ledger, Verdict }
+import ./ledger { Ledger, Transfer, Verdict }
 import ./page
 import ./report { Mutant, Report }
 import ./triage
@@ -96,6 +96,19 @@ pub fn findings(report: Report, ledger: Ledger) -> Text {
 }
 
 fn one_line(code: Str) -> Text { code.lines().map(line => line.trim()).join(" ") }
+
+// Where each survivor's copies came from, and then the totals.
+pub fn carried(transfers: [Transfer], is_preview: Bool) -> Text {
+  var text = ""
+  for Transfer { origin, survivor, verdict, .. } in transfers {
+    line = "{(verdict?.name else "note").pad_end(10)}  {survivor.title()}, from {origin.place()}"
+    text.add("{page.printable(line)}\n")
+  }
+
+  verdicts = transfers.count(each => each.verdict is not none).with_noun("verdict", "verdicts")
+  notes = transfers.count(each => each.note is not none).with_noun("note", "notes")
+  text + "{if is_preview { "Would carry" } else { "Carried" }} {verdicts} and {notes}.\n\n"
+}
 
 // A row for each operator, in order of name, and then the progress.
 pub fn estimates(survivors: [Mutant], ledger: Ledger) -> Text {
