@@ -2,11 +2,13 @@
 import exec { Script }
 import json
 import server/scenarios {
-  CommandResult, HostProcess, becomes_true, check_all_or_nothing, power_loss, read_file,
-  run_command, start_command, write_file,
+  CommandResult, HostProcess, becomes_true, check_all_or_nothing, check_concurrent, power_loss,
+  read_file, run_command, start_command, write_file,
 }
 import ./ledger { Ledger, LedgerV1, MutantV1, Transfer, Verdict }
-import ./samples { code, entry, file_of, mutant, old_mutant, report_of, report_on }
+import ./report { Mutant }
+import ./source { Location, Position, Source }
+import ./samples { code, entry, entry_for, file_of, mutant, old_mutant, report_of, report_on }
 
 // Runs a test's commands on a machine that has a report with three survivors.
 fn with_tool(scene: fn()) {
@@ -392,6 +394,154 @@ test "a carry is previewed, made and then shown in the status" with scenarios {
     expect run_command("first verdicts --status").stdout.starts_with(
       "equivalent  a.js:2:10 BooleanLiteral: true -> false\n  | No caller can tell.\n\n"
     )
+  })
+}
+
+const cart = """
+  // Prices are in cents.
+  export function subtotal(items) \{
+    let sum = 0;
+    for (let i = 0; i < items.length; i++) \{
+      sum += items[i].price * items[i].count;
+    }
+    return sum;
+  }
+
+  export function shipping(items) \{
+    if (items.length === 0) \{
+      return 0;
+    }
+    return subtotal(items) >= 5000 ? 0 : 499;
+  }
+
+  export function discounted(price, coupon) \{
+    const rest = price - coupon;
+    return rest < 0 ? 0 : rest;
+  }
+
+  """
+
+// The cart's survivors, with `shift` more lines above them.
+fn cart_mutants(text: Str, shift: Int) -> List<Mutant> {
+  changes: List<(Text, Text, [Int; 4])> = [
+    ("ArithmeticOperator", "items[i].price / items[i].count", [5, 12, 5, 43]),
+    ("ConditionalExpression", "false", [11, 7, 11, 25]),
+    ("BlockStatement", "\{}", [11, 27, 13, 4]),
+    ("EqualityOperator", "subtotal(items) > 5000", [14, 10, 14, 33]),
+    ("ConditionalExpression", "false", [19, 10, 19, 18]),
+    ("EqualityOperator", "rest <= 0", [19, 10, 19, 18]),
+  ]
+
+  changes.map(((operator, replacement, at)) => {
+    start = Position { line: at[0] + shift, column: at[1] }
+    location = Location { start, end: Position { line: at[2] + shift, column: at[3] } }
+    Mutant { file: "src/cart.js", location, operator, replacement, source: Source(text).digest }
+  })
+}
+
+test "a carry passes over a skip, a judged survivor and code near an edit" with scenarios {
+  edited = "import \"./tax.js\";\n" + cart.replace("coupon)", "coupon = 0)")
+  (lapsed, survivors) = (cart_mutants(cart, 0), cart_mutants(edited, 1))
+  var ledger = Ledger()
+  for at, verdict in [Verdict.skip, :equivalent, :equivalent, :killable, :killable, :equivalent] {
+    ledger.judge(lapsed[at], Source(cart), verdict)
+  }
+
+  ledger.revise_note(lapsed[0], Source(cart), "", "Is count ever above 1?")
+  ledger.revise_note(lapsed[1], Source(cart), "", "An empty cart is never shipped.")
+  ledger.judge(survivors[1], Source(edited), :killable)
+  with_tool(() => {
+    write_file("report", report_on([file_of("src/cart.js", edited, survivors.map(entry_for))]))
+    write_file("verdicts", ledger.encode())
+    expect run_command("report verdicts --carry") == CommandResult {
+      stdout: """
+        note        src/cart.js:6:12 ArithmeticOperator, from src/cart.js:5:12
+        equivalent  src/cart.js:12:27 BlockStatement, from src/cart.js:11:27
+        Carried 1 verdict and 1 note.
+
+        Operator               Equivalent  Killable  Skipped  Left  Estimate
+        ArithmeticOperator              0         0        0     1     50.0%
+        BlockStatement                  1         0        0     0     66.7%
+        ConditionalExpression           0         1        0     1     33.3%
+        EqualityOperator                0         0        0     2     50.0%
+        Reviewed 2 of 6 survivors.
+
+        """,
+    }
+
+    expect run_command("report verdicts -C 0", input: "k\nq\n").stdout.starts_with(
+      "Reviewed 2 of 6 survivors.\n\nsrc/cart.js:6:12 ArithmeticOperator\n\n"
+        + "6 -     sum += items[i].price * items[i].count;\n"
+        + "  +     sum += items[i].price / items[i].count;\n\n"
+        + "Note:\n  | Is count ever above 1?\n\n{question}"
+        + "Saved as killable. ArithmeticOperator is now at 33.3%. Reviewed 3 of 6 survivors.\n\n"
+        + "src/cart.js:15:10 EqualityOperator\n"
+    )
+  })
+}
+
+test "nothing is carried to code that's there twice, and the warning stays" with scenarios {
+  with_tool(() => {
+    (line, is_gone) = ("  return true;\n", is_cached.replace("Cached", "Gone"))
+    write_file("report", report_on([
+      returning_true("a.js", is_cached, [2]),
+      returning_true("b.js", line.repeat(8), [4]),
+      returning_true("gone.js", is_gone, [2]),
+    ]))
+
+    _ = run_command("report verdicts", input: "e\ne\ne\n")
+    write_file("report", report_on([
+      returning_true("a.js", "\{\n{is_cached}}\n{is_cached}", [3, 7]),
+      returning_true("b.js", line.repeat(7), [1, 2, 3, 4, 5, 6, 7]),
+      returning_true("c.js", is_gone, [2]),
+      returning_true("d.js", is_gone, [2]),
+    ]))
+
+    expect run_command("report verdicts --carry") == CommandResult {
+      stdout: "Carried 0 verdicts and 0 notes.\n\n"
+        + "{heading}BooleanLiteral           0         0        0    11     50.0%\n"
+        + "Reviewed 0 of 11 survivors.\n",
+      stderr: changed("a.js") + changed("b.js"),
+    }
+  })
+}
+
+test "a carry takes only from the latest text, and follows a rename" with scenarios {
+  with_tool(() => {
+    is_open = is_cached.replace("Cached", "Open")
+    write_file("verdicts", judged_file)
+    write_file("report", report_on([
+      returning_true("a.js", "{is_cached}// end\n", [2]),
+      returning_true("old.js", is_open, [2]),
+    ]))
+
+    _ = run_command("report verdicts", input: "k\ne\n")
+    write_file("report", report_on([
+      returning_true("a.js", "\n{is_cached}// end\n", [3]),
+      returning_true("new.js", is_open, [2]),
+    ]))
+
+    expect run_command("report verdicts --carry") == CommandResult {
+      stdout: "killable    a.js:3:10 BooleanLiteral, from a.js:2:10\n"
+        + "equivalent  new.js:2:10 BooleanLiteral, from old.js:2:10\n"
+        + "Carried 2 verdicts and 0 notes.\n\n"
+        + "{heading}BooleanLiteral           1         1        0     0     50.0%\n"
+        + "Reviewed 2 of 2 survivors.\n",
+    }
+  })
+}
+
+test "a carry ties an old verdict first, and never carries an untied one" with scenarios {
+  with_tool(() => {
+    write_reports()
+    write_file("moved", report_on([returning_true("a.js", "\n{is_cached}", [3])]))
+    write_file("verdicts", old_file)
+    expect run_command("moved verdicts --carry").stdout.starts_with("Carried 0 verdicts")
+
+    tying = run_command("first verdicts --carry").stdout
+    expect tying.starts_with("Carried 0 verdicts") and tying.ends_with("1 of 1 survivor.\n")
+    expect saved().untied.verdicts.is_empty() and saved().carried.is_empty()
+    expect run_command("moved verdicts --carry").stdout.contains("Carried 1 verdict and 0 notes.")
   })
 }
 

@@ -19,6 +19,14 @@ pub fn entry(line: Int, operator: Str, replacement: Str = "-", status: Str = "Su
     + `,"column":4}}}`
 }
 
+// The entry that reads as this survivor, wherever it is.
+pub fn entry_for(survivor: Mutant) -> Text {
+  Location { start, end } = survivor.location
+  entry(0, survivor.operator, survivor.replacement)
+    .replace(`"line":0,"column":3`, "\"line\":{start.line},\"column\":{start.column}")
+    .replace(`"line":0,"column":4`, "\"line\":{end.line},\"column\":{end.column}")
+}
+
 // A report on a.js, whose lines are all "a + b".
 pub fn report_of(entries: [Text], lines: Int = 3) -> Text {
   report_on([file_of("a.js", "a + b\n".repeat(lines), entries)])
