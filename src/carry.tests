@@ -1,5 +1,6 @@
 import json
-import ./samples { entry, file_of, mutant, report_on }
+import random
+import ./samples { entry, entry_for, file_of, mutant, report_on }
 
 // Each letter stands for a line such as "a + b", whose plus sign is a mutant.
 fn text_of(letters: Str) -> Text { letters.char_list().map(letter => "{letter} + b\n").join("") }
@@ -123,4 +124,166 @@ test "nothing is carried from a source or a location that was spoiled by hand" {
 
   spoiled = Ledger.decode(json.encode(ledger).replace(from, to))
   expect moves(spoiled, [surviving("a.js", text_of("yaxy"))]) == ""
+}
+
+// The rest is a slow model of the ticket's rules, which shares no matching with the code.
+data Version { file: Text, lines: List<Text> }
+
+// A mutant, by the indexes of its first and last lines.
+data Spot { version: Version, first: Int, last: Int }
+
+data Model {
+  verdicts: Map<Spot, Verdict> = Map(),
+  notes: Map<Spot, Text> = Map(),
+  carried: Set<Spot> = Set(),
+  texts: List<List<Text>> = [],
+}
+
+fn Version.text(self) -> Text { @lines.map(line => "{line} + b\n").join("") }
+
+fn Spot.mutant(self) -> Mutant {
+  start = Position { line: @first + 1, column: 3 }
+  location = Location { start, end: Position { line: @last + 1, column: 4 } }
+  Mutant {
+    ..mutant(1, "Math"),
+    file: @version.file,
+    location,
+    source: source.digest_of(@version.text()),
+  }
+}
+
+fn occurrences(stretch: [Text], lines: [Text]) -> List<Int> {
+  List
+    .filled_by(lines.size, at => at)
+    .filter(at => lines[at..].first_items(stretch.size) == stretch)
+}
+
+fn Spot.matches(self, survivor: Spot, files: [Version]) -> Bool {
+  if files.has(@version) { return false }
+  if not files.any(each => each.file == @version.file) {
+    return files.filter(each => each.lines == @version.lines) == [copy survivor.version]
+      and (survivor.first, survivor.last) == (@first, @last)
+  }
+
+  above = min(@first, 3)
+  stretch = @version.lines[@first - above..].first_items(above + @last - @first + 4)
+  survivor.version.file == @version.file
+    and survivor.last - survivor.first == @last - @first
+    and occurrences(stretch, @version.lines).size == 1
+    and occurrences(stretch, survivor.version.lines) == [survivor.first - above]
+}
+
+fn Model.carry(edit self, files: [Version], survivors: [Spot]) -> List<Transfer> {
+  entries = @verdicts.keys() + @notes.keys()
+  var made = List<Transfer>()
+  for survivor in survivors {
+    if @verdicts.has(survivor) { continue }
+    origin = entries
+        .filter(each => each.matches(survivor, files))
+        .min_by(
+          each => (
+            -(@texts.find(each.version.lines) else panic("it was judged")),
+            copy each.version.file,
+            each.first,
+          )
+        )
+      else continue
+
+    var transfer = Transfer {
+      origin: origin.mutant(),
+      survivor: survivor.mutant(),
+      verdict: none,
+      note: none,
+    }
+
+    if @verdicts.get(origin) is some(verdict) and verdict != :skip {
+      transfer.verdict = verdict
+      @verdicts[survivor] = verdict
+      @carried.add(survivor)
+    }
+
+    if @notes.get(origin) is some(note) and not @notes.has(survivor) {
+      transfer.note = note
+      @notes[survivor] = note
+    }
+
+    if transfer.verdict is none and transfer.note is none { continue }
+    _ = @texts.push_unique(survivor.version.lines)
+    made.push(transfer)
+  }
+
+  made
+}
+
+// Edits, renames or copies a file. There are few kinds of line, so that stretches repeat.
+fn commit(edit files: List<Version>, edit rng: random.Rng, kinds: Int) {
+  (at, name) = (rng.below(files.size), "{rng.below(4)}.js")
+  (lines, is_free) = (copy files[at].lines, not files.any(each => each.file == name))
+  cut = rng.below(lines.size)
+  match rng.below(7) {
+    0 if is_free => files[at].file = name
+    1 if is_free => files.push(Version { file: name, lines })
+    2 if files.size > 1 => _ = files.remove(at)
+    3 if lines.size > 1 => _ = files[at].lines.remove(cut)
+    4 => files[at].lines = lines[cut..] + lines[..cut]
+    5 => files[at].lines = lines + lines[cut..].first_items(8)
+    else => files[at].lines.insert(cut, "{rng.below(kinds)}")
+  }
+
+  files.sort_by(each => copy each.file)
+}
+
+fn draw_survivors(version: Version, edit rng: random.Rng) -> List<Spot> {
+  var spots = List<Spot>()
+  for first in 0..version.lines.size {
+    for last in [first, first + 2] {
+      if last < version.lines.size and rng.below(8) > 0 {
+        spots.push(Spot { version, first, last })
+      }
+    }
+  }
+
+  spots
+}
+
+fn report_for(files: [Version], survivors: [Spot]) -> Report {
+  Report.parse(report_on(files.map(version => {
+    own = survivors.filter(each => each.version == version)
+    file_of(version.file, version.text(), own.map(each => entry_for(each.mutant())))
+  })))
+}
+
+test "over a history of commits, each carry does what the model does" (seed: u32) {
+  var rng = random.new(seed), ledger = Ledger(), model = Model {}
+  kinds = 2 + rng.below(4)
+  var files: List<Version> = [
+    Version { file: "1.js", lines: List.filled_by(1 + rng.below(12), _ => "{rng.below(kinds)}") },
+  ]
+  for round in 0..6 {
+    for _ in 0..=rng.below(2) { commit(edit files, edit rng, kinds) }
+    survivors = files.flat_map(version => draw_survivors(version, edit rng))
+    for spot in survivors {
+      if rng.below(4) > 0 { continue }
+      (judged, code) = (spot.mutant(), Source(spot.version.text()))
+      _ = model.texts.push_unique(spot.version.lines)
+      if Verdict.all.get(rng.below(5)) is some(verdict) {
+        ledger.judge(judged, code, verdict)
+        _ = model.verdicts.get_or_insert(spot, verdict)
+      } else {
+        model.notes[spot] = "{round} {judged.title()}"
+        ledger.revise_note(judged, code, copy ledger.note(judged), model.notes[spot])
+      }
+    }
+
+    if rng.below(3) == 0 { continue }
+    report = report_for(files, survivors)
+    expect apply(edit ledger, report) == model.carry(files, survivors)
+    expect ledger.verdicts
+      == Map.of_pairs(model.verdicts.map((spot, verdict) => (spot.mutant(), verdict)))
+    expect ledger.notes == Map.of_pairs(model.notes.map((spot, note) => (spot.mutant(), copy note)))
+    expect ledger.carried == Set.of(model.carried.map(spot => spot.mutant()))
+
+    ledger = Ledger.decode(ledger.encode()).tied_to(report)
+    expect apply(edit ledger, report).is_empty()
+  }
 }
