@@ -570,6 +570,66 @@ test "a carry's file names can't send commands to the terminal" with scenarios {
   })
 }
 
+// Leaves three lapsed verdicts, which can all be carried one line down.
+fn judge_and_move() {
+  _ = run_command("report verdicts", input: "e\ne\ne\n")
+  entries = [entry(2, "Math"), entry(3, "Math"), entry(4, "Logic")]
+  write_file("report", report_on([file_of("a.js", "\n{code().text}", entries)]))
+}
+
+test "whatever fails, a carry is saved whole or not at all" with scenarios {
+  with_tool(() => {
+    judge_and_move()
+    check_all_or_nothing("report verdicts --carry", reads: ["report verdicts --status"])
+  })
+}
+
+test "two carries at once copy each verdict once" with scenarios {
+  with_tool(() => {
+    judge_and_move()
+    check_concurrent("report verdicts --carry", "report verdicts --carry")
+  })
+}
+
+test "a verdict that's carried during a review stands, and so does one given before it"
+    with scenarios {
+  with_tool(() => {
+    judge_and_move()
+    session = start_command("report verdicts")
+    session.type_text("k\n")
+    expect becomes_true(1s, () => session.stdout().count(question) == 2)
+    expect run_command("report verdicts --carry").stdout.contains("Carried 2 verdicts")
+    session.type_text("k\n")
+    expect session.wait_for_exit(1s) == 0 and session.stdout().contains("already said equivalent")
+    expect run_command("report verdicts --status").stdout.starts_with(
+      "killable    a.js:2:3 Math: + -> -\n"
+        + "equivalent  a.js:3:3 Math: + -> - (carried)\n"
+        + "equivalent  a.js:4:3 Logic: + -> - (carried)\n"
+    )
+  })
+}
+
+test "whatever fails in a review and a carry, what either one told of is kept" with scenarios {
+  with_tool(() => {
+    judge_and_move()
+    session = start_command("report verdicts")
+    printed = simulate(() => {
+      session.type_text("k\nk\nq\n")
+      carrying = start_command("report verdicts --carry")
+      expect session.wait_for_exit(1h) is not none and carrying.wait_for_exit(1h) is not none
+      carrying.stdout()
+    })
+
+    power_loss()
+    ledger = saved()
+    verdicts = ledger.verdicts.values()
+    expect session.stdout().count("Saved as") <= verdicts.count(verdict => verdict == :killable)
+    expect verdicts.count(verdict => verdict == :equivalent) == 3 + ledger.carried.size
+    expect ledger.carried.is_empty() or verdicts.size == 6
+    expect printed.is_empty() or printed.count(", from ") == ledger.carried.size
+  })
+}
+
 test "a verdict is on the disk before the next question" with scenarios {
   with_tool(() => {
     session = start_command("report verdicts")
