@@ -68,33 +68,34 @@ fn destinations(lapsed: [Mutant], report: Report, texts: Map<Text, Text>) -> Map
 
 // Adds the mutants of `judged` whose stretches can be found in `code`.
 fn add_moved(edit found: Map<Mutant, Mutant>, mutants: [Mutant], judged: Source, code: Source) {
-  (was, now) = (Finder(judged.written_lines()), Finder(code.written_lines()))
+  // The verdicts file may have been edited by hand.
+  sound = mutants.filter(mutant => mutant.source == judged.digest and judged.has(mutant.location))
+  longest = sound.map(mutant => stretch_of(mutant.location, judged).size).max() else return
 
-  // Thousands of mutants may share one long line, which mustn't be compared for each of them.
-  var shifts = Map<(Int, Int), Int?>()
-  for mutant in mutants {
-    // The verdicts file may have been edited by hand.
-    if mutant.source != judged.digest or not judged.has(mutant.location) { continue }
-
-    Location { start, end } = mutant.location
-    if not shifts.has((start.line, end.line)) {
-      shifts[(start.line, end.line)] = shift_of(start.line, end.line, was, now)
+  finder = Finder(judged.written_lines(), code.written_lines(), longest)
+  for mutant in sound {
+    Stretch { from, size } = stretch_of(mutant.location, judged)
+    to = finder.find(from, size) else continue
+    found[mutant] = Mutant {
+      ..mutant,
+      location: shifted(mutant.location, to - from),
+      source: code.digest,
     }
-
-    shift = shifts[(start.line, end.line)] else continue
-    location = Location {
-      start: Position { ..start, line: start.line + shift },
-      end: Position { ..end, line: end.line + shift },
-    }
-
-    found[mutant] = Mutant { ..mutant, location, source: code.digest }
   }
 }
 
-// Returns how far down these lines have moved, if their stretch is in each text exactly once.
-fn shift_of(first: Int, last: Int, was: Finder, now: Finder) -> Int? {
-  stretch = was.lines[max(first - 1 - margin, 0)..min(last + margin, was.lines.size)]
-  from = try was.find_only(stretch)
-  to = try now.find_only(stretch)
-  to - from
+// `from` is the index of its first line.
+data Stretch { from: Int, size: Int }
+
+fn stretch_of(location: Location, code: Source) -> Stretch {
+  from = max(location.start.line - 1 - margin, 0)
+  Stretch { from, size: min(location.end.line + margin, code.written_lines().size) - from }
+}
+
+fn shifted(location: Location, lines: Int) -> Location {
+  Location { start, end } = location
+  Location {
+    start: Position { ..start, line: start.line + lines },
+    end: Position { ..end, line: end.line + lines },
+  }
 }

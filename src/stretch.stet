@@ -1,54 +1,60 @@
-// Finds where a run of whole lines occurs in a text, without reading all of the text for each run.
+// Finds where a stretch of whole lines has moved to between two texts. Each run of 1, 2, 4, ...
+// lines gets a number, and two such runs cover any stretch, so comparing stretches takes constant
+// time.
 
-// A one-line mutant's stretch has this many lines, so one lookup finds it.
-const window = 7
+// The runs are those of both texts, one after the other. The first text has `split` lines.
+pub type Finder { split: Size, levels: List<Runs> }
 
-// `starts` lists where each run of `window` lines begins. Single lines would be poor keys, since a
-// text can repeat each of them thousands of times.
-pub type Finder { pub readonly lines: [Text], starts: Map<[Text], List<Int>> }
+// The runs of `size` lines. `names` has a number for the run that starts at each line, which is the
+// same just if the runs are. `starts` lists where the runs with each name start.
+data Runs { size: Int, names: List<Int>, starts: List<List<Int>> }
 
-pub fn Finder.new(lines: [Text]) -> Finder {
-  var starts = Map<[Text], List<Int>>()
-  for at in 0..lines.size - window + 1 { starts.get_or_insert(lines[at..at + window], []).push(at) }
-
-  Finder { lines, starts }
-}
-
-// Returns the index of the stretch's first line, if it occurs exactly once. Overlaps count.
-pub fn Finder.find_only(self, stretch: [Text]) -> Int? {
-  // Only a stretch at a text's start or end is this short, so there are few of them.
-  if stretch.size < window {
-    return only_among(@lines, stretch, List.filled_by(@lines.size + 1, at => at), 0)
+// It can find stretches of up to `longest` lines.
+pub fn Finder.new(was: [Text], now: [Text], longest: Int) -> Finder {
+  var levels = List<Runs>(), runs = name_runs(1, was + now)
+  while 2 * runs.size <= min(longest, was.size) {
+    doubled = runs.doubled()
+    levels.push(replace(edit runs, doubled))
   }
 
-  offset = @rarest_window(stretch)
-  only_among(@lines, stretch, try @starts.get(stretch[offset..offset + window]), offset)
+  levels.push(runs)
+  Finder { split: was.size, levels }
 }
 
-// Any of the stretch's windows would find it, but a rare one leaves few places to compare.
-fn Finder.rarest_window(self, stretch: [Text]) -> Int {
-  var rarest = 0, fewest = @lines.size
-  for step in 0..stretch.size by window {
-    offset = min(step, stretch.size - window)
-    count = @starts.get(stretch[offset..offset + window])?.size else 0
-    if count <= 1 { return offset }
-    if count < fewest { (rarest, fewest) = (offset, count) }
+fn Runs.doubled(self) -> Runs {
+  name_runs(2 * @size, List.filled_by(@names.size - @size, at => (@names[at], @names[at + @size])))
+}
+
+// A run's name is where the first one with its key starts.
+fn name_runs<K: Key + Copy>(size: Int, keys: [K]) -> Runs {
+  var firsts = Map<K, Int>(), names = List<Int>(), starts = List.filled(keys.size, List<Int>())
+  for at, key in keys {
+    name = firsts.get_or_insert(key, at)
+    names.push(name)
+    starts[name].push(at)
   }
 
-  rarest
+  Runs { size, names, starts }
 }
 
-// `places` are where the stretch's line number `offset` may be.
-fn only_among(lines: [Text], stretch: [Text], places: [Int], offset: Int) -> Int? {
+// Takes the first text's `size` lines at `from`, and returns where they are in the second, if each
+// text has them exactly once. Overlapping occurrences count.
+pub fn Finder.find(self, from: Int, size: Int) -> Int? {
+  runs = try @levels.last_where(each => each.size <= size)
+  gap = size - runs.size
+  (head, tail) = (runs.names[from], runs.names[from + gap])
+
+  // Either run would find them all, but the rarer leaves fewer places to try.
+  offset = if runs.starts[head].size <= runs.starts[tail].size { 0 } else { gap }
   var found: Int? = none
-  for place in places {
-    at = place - offset
-    if at < 0 or at > lines.size - stretch.size or lines[at..at + stretch.size] != stretch {
-      continue
-    }
+  for start in runs.starts[runs.names[from + offset]] {
+    at = start - offset
+    if at == from or runs.names.get(at) != head or runs.names.get(at + gap) != tail { continue }
 
-    if found is not none { return none }
-    found = at
+    // One that runs from the first text into the second is in neither.
+    if at < @split < at + size { continue }
+    if at < @split or found is not none { return none }
+    found = at - @split
   }
 
   found

@@ -34,6 +34,16 @@ def repeated_lines():
     return {"a.js": ("".join(lines), [(n, n, 3) for n in unique[:100_000]])}
 
 
+def two_kinds_of_line():
+    text = "".join(f"a + {rng.randrange(2)}\n" for _ in range(101_000))
+    return {"a.js": (text, [(n, n + 40, 3) for n in range(1, 100_001)])}
+
+
+def nested_blocks():
+    text = "".join(f"a + {n}\n" for n in range(200_000))
+    return {"a.js": (text, [(n, 200_001 - n, 3) for n in range(1, 100_001)])}
+
+
 def one_line():
     return {"a.js": ("é = a + 語; " * 16_000, [(1, 1, 7 + 11 * n) for n in range(16_000)])}
 
@@ -41,7 +51,8 @@ def one_line():
 # Each has the judged files, whether they're renamed or else edited, and the limit in megabytes.
 CASES = [
     (many_files, True, None), (many_files, False, None), (distinct_lines, False, None),
-    (repeated_lines, False, None), (one_line, False, 200),
+    (repeated_lines, False, None), (two_kinds_of_line, False, None), (nested_blocks, False, None),
+    (one_line, False, 200),
 ]
 
 
