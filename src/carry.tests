@@ -59,6 +59,20 @@ test "a blank last line is part of a stretch" {
   expect moves(ledger, [surviving("a.js", text_of("xa"))]) == ""
 }
 
+test "an empty text has no stretch to find" {
+  (empty, start) = (Source(""), Position { line: 1, column: 1 })
+  lapsed = Mutant {
+    ..mutant(1, "Math"),
+    location: Location { start, end: start },
+    source: empty.digest,
+  }
+
+  var ledger = Ledger()
+  ledger.judge(lapsed, empty, :killable)
+  expect moves(ledger, [file_of("a.js", "\n", [entry_for(lapsed)])]) == ""
+  expect moves(ledger, [file_of("b.js", "", [entry_for(lapsed)])]) == "a.js:1 to b.js:1"
+}
+
 test "a mutant may end just past the final line end" {
   (judged, now) = (Source(text_of("ab")), each(text_of("xab"), text_of("xaby")))
   location = Location {

@@ -49,6 +49,10 @@ pub spec fn keeps_sources(was: Map<Text, Text>, now: Map<Text, Text>) -> Bool {
     and (every digest, text in now { was.has(digest) or digest == digest_of(text) })
 }
 
+pub spec fn keeps_order(was: Map<Text, Text>, now: Map<Text, Text>) -> Bool {
+  every digest, _ in was { now.position(digest) == was.position(digest) }
+}
+
 pub fn Ledger.new() -> Ledger {
   claim result.verdicts.is_empty()
 
@@ -80,6 +84,21 @@ pub data Transfer { origin: Mutant, survivor: Mutant, verdict: Verdict?, note: T
 // `code` is the source that the survivor was read from.
 pub fn Ledger.receive(edit self, transfer: Transfer, code: Source) {
   require transfer.survivor.source == code.digest
+  claim every mutant: Mutant {
+    is_given = mutant == transfer.survivor
+    verdict: Verdict? = if is_given and not (old @verdicts).has(mutant) {
+      transfer.verdict
+    } else {
+      none
+    }
+
+    note: Text? = if is_given { transfer.note } else { none }
+    @verdicts.get(mutant) == ((old @verdicts).get(mutant) else verdict)
+      and @notes.get(mutant) == ((old @notes).get(mutant) else note)
+      and @carried.has(mutant) == ((old @carried).has(mutant) or verdict is not none)
+  }
+
+  claim identical(@untied, old @untied) and keeps_order(old @sources, @sources)
 
   Transfer { survivor, .. } = transfer
   keep_source(edit @sources, code)
