@@ -1,7 +1,9 @@
 // Matches lapsed mutants to survivors, and copies their verdicts and notes.
 part proofs/carry
 
-import ./ledger { Ledger, Transfer, Verdict, keeps_order, keeps_sources, keeps_verdicts }
+import ./ledger {
+  Ledger, Transfer, Verdict, keeps_all_notes, keeps_order, keeps_sources, keeps_verdicts,
+}
 import ./report { Mutant, Report }
 import ./source { Location, Position, Source }
 import ./stretch { Finder, is_only_at }
@@ -15,7 +17,7 @@ pub fn apply(edit ledger: Ledger, report: Report) -> List<Transfer> {
 
   // Nothing that was saved is changed or removed.
   claim keeps_verdicts(old ledger, ledger)
-    and (every mutant, note in (old ledger).notes { ledger.notes.get(mutant) == note })
+    and keeps_all_notes(old ledger, ledger)
     and keeps_sources((old ledger).sources, ledger.sources)
     and keeps_order((old ledger).sources, ledger.sources)
     and identical(ledger.untied, (old ledger).untied)
@@ -32,7 +34,7 @@ pub fn apply(edit ledger: Ledger, report: Report) -> List<Transfer> {
   for at, each in planned {
     invariant has_received(planned[..at], was, ledger)
     invariant keeps_verdicts(was, ledger)
-      and (every mutant, note in was.notes { ledger.notes.get(mutant) == note })
+      and keeps_all_notes(was, ledger)
       and keeps_sources(was.sources, ledger.sources)
       and keeps_order(was.sources, ledger.sources)
       and identical(ledger.untied, was.untied)
@@ -142,7 +144,8 @@ fn find_matches(lapsed: [Mutant], report: Report, texts: Map<Text, Text>) -> Lis
     }
 
     if report.sources.get(file) is some(code) {
-      found.append(find_moved(mutants, Source(texts[digest]), code))
+      judged = source_for(digest, texts) else panic("every entry has its source")
+      found.append(find_moved(mutants, judged, code))
     } else if only_files.get(digest) is some(name) {
       found.append(renamed(mutants, name))
     }
@@ -150,6 +153,8 @@ fn find_matches(lapsed: [Mutant], report: Report, texts: Map<Text, Text>) -> Lis
 
   found
 }
+
+fn source_for(digest: Str, texts: Map<Text, Text>) -> Source? { Source(try texts.get(digest)) }
 
 // Leaves out a text that several files have.
 fn only_files_by_digest(report: Report) -> Map<Text, Text> {

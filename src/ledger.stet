@@ -19,7 +19,9 @@ pub type Ledger {
   claim every mutant, _ in @verdicts { @sources.has(mutant.source) }
   claim every mutant, _ in @notes { @sources.has(mutant.source) }
   claim every method {
-    keeps_verdicts(old self, self) and keeps_sources(old @sources, @sources)
+    keeps_verdicts(old self, self)
+      and keeps_sources(old @sources, @sources)
+      and keeps_order(old @sources, @sources)
   }
 
 pub Ledger is Json {
@@ -49,6 +51,10 @@ pub spec fn keeps_sources(was: Map<Text, Text>, now: Map<Text, Text>) -> Bool {
     and (every digest, text in now { was.has(digest) or digest == digest_of(text) })
 }
 
+pub spec fn keeps_all_notes(was: Ledger, now: Ledger) -> Bool {
+  every mutant, note in was.notes { now.notes.get(mutant) == note }
+}
+
 pub spec fn keeps_order(was: Map<Text, Text>, now: Map<Text, Text>) -> Bool {
   every digest, _ in was { now.position(digest) == was.position(digest) }
 }
@@ -69,6 +75,7 @@ pub fn Ledger.judge(edit self, mutant: Mutant, code: Source, verdict: Verdict) {
   }
 
   claim identical(@notes, old @notes) and identical(@untied, old @untied)
+  claim identical(@carried, old @carried)
 
   keep_source(edit @sources, code)
   if not @verdicts.has(mutant) { @verdicts[mutant] = verdict }
@@ -98,7 +105,7 @@ pub fn Ledger.receive(edit self, transfer: Transfer, code: Source) {
       and @carried.has(mutant) == ((old @carried).has(mutant) or verdict is not none)
   }
 
-  claim identical(@untied, old @untied) and keeps_order(old @sources, @sources)
+  claim identical(@untied, old @untied)
 
   Transfer { survivor, .. } = transfer
   keep_source(edit @sources, code)
@@ -117,6 +124,7 @@ pub fn Ledger.note(self, mutant: Mutant) -> Str { @notes.get(mutant) else "" }
 pub fn Ledger.revise_note(edit self, mutant: Mutant, code: Source, opened: Str, edited: Str) {
   require mutant.source == code.digest
   claim identical(@verdicts, old @verdicts) and identical(@untied, old @untied)
+  claim identical(@carried, old @carried)
   claim is_revision((old self).note(mutant), opened, edited, @note(mutant))
   claim every other: Mutant {
     other == mutant or @notes.get(other) == (old @notes).get(other)
@@ -146,6 +154,9 @@ pub fn Ledger.tied_to(take self, report: Report) -> Ledger {
   claim ties(old @untied.verdicts, old @verdicts, result.untied.verdicts, result.verdicts, report)
   claim ties(old @untied.notes, old @notes, result.untied.notes, result.notes, report)
   claim keeps_sources(old @sources, result.sources)
+  claim every mutant: Mutant {
+    result.carried.has(mutant) == ((old @carried).has(mutant) and (old @verdicts).has(mutant))
+  }
 
   // A verdict that was deleted by hand mustn't leave its mark for the mutant's next one.
   carried = @carried.filter(mutant => @verdicts.has(mutant))

@@ -4,6 +4,7 @@ import io
 import system
 import user
 import ./ask
+import ./carry
 import ./report { Report }
 import ./session
 import ./store
@@ -28,6 +29,7 @@ Options is cli.Cli {
 
 fn run(options: Options) {
   claim if options.status { store.change_ledger never called }
+  claim if not options.carry { carry.apply never called }
 
   report = store.load_report(options.report.path())
   if options.carry {
@@ -48,6 +50,11 @@ fn run(options: Options) {
 }
 
 fn run_carry(report: Report, path: Path, is_preview: Bool) {
+  // It says "Carried" only of what a save has just stored.
+  claim before summary.carried(transfers, says_would) {
+    says_would or (last store.save_carry returned saved and identical(transfers, saved.transfers))
+  }
+
   changed = if is_preview {
     store.preview_carry(path, report)
   } else {

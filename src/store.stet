@@ -1,7 +1,10 @@
 // The files of a session: the report, which is only read, and the ledger.
 import io
 import ./carry
-import ./ledger { Ledger, Transfer, Verdict, is_revision, keeps_sources, keeps_verdicts }
+import ./ledger {
+  Ledger, Transfer, Verdict, is_revision, keeps_all_notes, keeps_order, keeps_sources,
+  keeps_verdicts,
+}
 import ./report { Mutant, Report }
 
 // A file that can't be used. The message names it.
@@ -68,6 +71,12 @@ pub fn save_note(
 
 // The matching is done under the file's lock, so it sees every verdict that came before it.
 pub fn save_carry(path: Path, report: Report) -> Changed {
+  claim if succeeds {
+    last change_ledger returned saved and identical(result, saved)
+  }
+
+  claim before rewrite(_, _, _, _, change) { change is :carry }
+
   change_ledger(path, report, Ledger(), :carry)
 }
 
@@ -127,10 +136,15 @@ fn rewrite(path: Path, contents: [u8]?, report: Report, known: Ledger, change: C
     keeps_verdicts(was, now)
       and keeps_sources(was.sources, now.sources)
       and identical(now.untied, was.untied)
-      and (change is :carry
-        or (gives_only(change, was, now)
+      and keeps_order(was.sources, now.sources)
+      and if change is :carry {
+        carry.is_carry(result.changed.transfers, was, now, report) and keeps_all_notes(was, now)
+      } else {
+        gives_only(change, was, now)
           and keeps_notes(change, was, now)
-          and writes_note(change, was, now)))
+          and writes_note(change, was, now)
+          and identical(now.carried, was.carried)
+      }
   }
 
   if contents is none and change is :carry {

@@ -49,7 +49,7 @@ spec fn goes_first(a: Mutant, b: Mutant, texts: Map<Text, Text>) -> Bool {
 
 spec fn matches(lapsed: Mutant, survivor: Mutant, report: Report, texts: Map<Text, Text>) -> Bool {
   if report.sources.get(lapsed.file) is some(code) {
-    texts.get(lapsed.source) is some(text) and has_moved(lapsed, Source(text), survivor, code)
+    source_for(lapsed.source, texts) is some(judged) and has_moved(lapsed, judged, survivor, code)
   } else {
     is_only_file(survivor.file, lapsed.source, report)
       and survivor == Mutant { ..lapsed, file: survivor.file }
@@ -112,5 +112,71 @@ spec fn has_best(chosen: Map<Mutant, Mutant>, found: [Match], texts: Map<Text, T
 proof fn only_one_is_due(a: Transfer, b: Transfer, ledger: Ledger, report: Report) {
   claim if is_due(a, ledger, report) and is_due(b, ledger, report) and a.survivor == b.survivor {
     a == b
+  }
+}
+
+// A copy never lands on code that reads differently from what was judged.
+pub proof fn lands_on_the_same_lines(
+  lapsed: Mutant,
+  judged: Source,
+  survivor: Mutant,
+  code: Source,
+) {
+  require has_moved(lapsed, judged, survivor, code)
+  claim every at, line in judged.written_lines() {
+    shift = survivor.location.start.line - lapsed.location.start.line
+    not (lapsed.location.start.line <= at + 1 <= lapsed.location.end.line)
+      or code.lines.get(at + shift) == line
+  }
+}
+
+pub fn second_carry_is_empty(take ledger: Ledger, report: Report) -> Bool {
+  claim result
+
+  spec was = ledger
+  var now = ledger
+  made = apply(edit now, report)
+  spec carried = now
+  again = apply(edit now, report)
+  if again.first() is some(next) {
+    prove again.has(next)
+    prove is_carry(again, carried, now, report)
+    prove is_due(next, carried, report)
+    proof nothing_is_left(next, made, was, carried, report)
+    prove not is_due(next, carried, report)
+  }
+
+  again.is_empty()
+}
+
+// The copies haven't lapsed, so the same mutant still counts, and it has nothing more to give.
+proof fn nothing_is_left(
+  next: Transfer,
+  made: [Transfer],
+  was: Ledger,
+  now: Ledger,
+  report: Report,
+) {
+  require is_carry(made, was, now, report)
+  require keeps_sources(was.sources, now.sources) and keeps_order(was.sources, now.sources)
+  claim not is_due(next, now, report)
+
+  prove every mutant: Mutant {
+    has_lapsed(mutant, now, report) == has_lapsed(mutant, was, report)
+  }
+
+  prove every mutant: Mutant {
+    is_candidate(mutant, next.survivor, now, report)
+      == is_candidate(mutant, next.survivor, was, report)
+  }
+
+  if is_due(next, now, report) {
+    prove counts_for(next.origin, next.survivor, was, report)
+    prove now.verdicts.get(next.origin) == was.verdicts.get(next.origin)
+      and now.notes.get(next.origin) == was.notes.get(next.origin)
+    prove every each in made { each.survivor != next.survivor or each.origin == next.origin }
+    prove every each in made { each.survivor != next.survivor }
+    prove is_due(next, was, report)
+    prove made.has(next)
   }
 }
