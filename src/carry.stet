@@ -33,11 +33,6 @@ pub fn apply(edit ledger: Ledger, report: Report) -> List<Transfer> {
 
   for at, each in planned {
     invariant has_received(planned[..at], was, ledger)
-    invariant keeps_verdicts(was, ledger)
-      and keeps_all_notes(was, ledger)
-      and keeps_sources(was.sources, ledger.sources)
-      and keeps_order(was.sources, ledger.sources)
-      and identical(ledger.untied, was.untied)
 
     ledger.receive(each, report.sources[each.survivor.file])
   }

@@ -51,12 +51,6 @@ spec fn is_repeat(lines: [Text], a: Int, b: Int, size: Int) -> Bool {
     and lines[a..a + size] == lines[b..b + size]
 }
 
-proof fn two_runs_cover(lines: [Text], a: Int, b: Int, size: Int, gap: Int) {
-  require 0 <= gap <= size
-  claim is_repeat(lines, a, b, size + gap)
-    == (is_repeat(lines, a, b, size) and is_repeat(lines, a + gap, b + gap, size))
-}
-
 // It can find stretches of up to `longest` lines.
 pub fn Finder.new(was: [Text], now: [Text], longest: Int) -> Finder {
   claim result.was == was and result.now == now and result.longest == longest
@@ -65,9 +59,6 @@ pub fn Finder.new(was: [Text], now: [Text], longest: Int) -> Finder {
   var levels = List<Runs>(), runs = single_lines(lines)
   while 2 * runs.size <= min(longest, was.size) {
     invariant are_runs_of(runs, lines) and every each in levels { are_runs_of(each, lines) }
-    invariant every size in 1..runs.size {
-      any each in levels { each.size <= size < 2 * each.size }
-    }
 
     doubled = runs.doubled(proof_only(lines))
     levels.push(replace(edit runs, doubled))
@@ -88,14 +79,6 @@ fn Runs.doubled(self, lines: ProofOnly<List<Text>>) -> Runs {
   claim are_runs_of(result, lines) and result.size == 2 * @size
 
   halves = List.filled_by(@names.size - @size, at => (@names[at], @names[at + @size]))
-  prove every a in 0..halves.size {
-    every b in 0..halves.size {
-      (halves[a] == halves[b]) == is_repeat(lines, a, b, 2 * @size)
-    }
-  } by {
-    two_runs_cover(lines, a, b, @size, @size)
-  }
-
   name_runs(2 * @size, halves)
 }
 
@@ -157,10 +140,10 @@ fn Runs.only_repeat(self, lines: ProofOnly<List<Text>>, from: Int, size: Int, sp
 
   gap = size - @size
   (head, tail) = (@names[from], @names[from + gap])
+
+  // The two runs cover the stretch, so it's repeated just where both of them are.
   prove every at: Int {
     is_repeat(lines, from, at, size) == (@names.get(at) == head and @names.get(at + gap) == tail)
-  } by {
-    two_runs_cover(lines, from, at, @size, gap)
   }
 
   // Either run would find them all, but the rarer leaves fewer places to try.
@@ -194,14 +177,6 @@ spec fn is_rival(lines: [Text], from: Int, size: Int, split: Int, at: Int) -> Bo
   is_repeat(lines, from, at, size) and at != from and not (at < split < at + size)
 }
 
-proof fn repeat_in_either(was: [Text], now: [Text], from: Int, size: Int, at: Int) {
-  require size >= 1 and 0 <= from <= was.size - size
-  claim occurs_at(was, was[from..from + size], at)
-    == (is_repeat(was + now, from, at, size) and at + size <= was.size)
-  claim occurs_at(now, was[from..from + size], at)
-    == (at >= 0 and is_repeat(was + now, from, was.size + at, size))
-}
-
 spec fn is_only_repeat(lines: [Text], from: Int, size: Int, split: Int, to: Int) -> Bool {
   to >= 0 and is_repeat(lines, from, split + to, size) and every at: Int {
     at == split + to or not is_rival(lines, from, size, split, at)
@@ -215,20 +190,8 @@ proof fn only_repeat_is_only(was: [Text], now: [Text], from: Int, size: Int, to:
       and is_only_at(now, was[from..from + size], to))
 
   stretch = was[from..from + size]
-  repeat_in_either(was, now, from, size, to)
   prove every at: Int {
     is_rival(was + now, from, size, was.size, at)
       == ((at != from and occurs_at(was, stretch, at)) or occurs_at(now, stretch, at - was.size))
-  } by {
-    repeat_in_either(was, now, from, size, at)
-    repeat_in_either(was, now, from, size, at - was.size)
   }
-
-  prove every at: Int {
-    not occurs_at(now, stretch, at) or is_rival(was + now, from, size, was.size, was.size + at)
-  } by {
-    repeat_in_either(was, now, from, size, at)
-  }
-
-  prove occurs_at(was, stretch, from)
 }

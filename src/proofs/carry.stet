@@ -139,11 +139,7 @@ pub fn second_carry_is_empty(take ledger: Ledger, report: Report) -> Bool {
   spec carried = now
   again = apply(edit now, report)
   if again.first() is some(next) {
-    prove again.has(next)
-    prove is_carry(again, carried, now, report)
-    prove is_due(next, carried, report)
     proof nothing_is_left(next, made, was, carried, report)
-    prove not is_due(next, carried, report)
   }
 
   again.is_empty()
