@@ -28,14 +28,57 @@ code 1. The verdicts before it stay saved.
 the location, the operator and the replacement are the same, and so is the file's whole source, apart
 from the kind of line end. Lapsed ones stay saved, aren't listed or counted, and apply again if that
 text comes back. Changes to other files, or to mutants' statuses, make nothing lapse. As a review or
-`--status` starts, standard error names each file that has survivors, and has verdicts on other texts
-but none on this one.
+`--status` starts, and after a carry, standard error names each file that has survivors, and has
+verdicts on other texts but none on this one.
 
 In the verdicts file, each entry has its `file` and its `location`. Its `source` is the SHA-256 of the
-text that was judged, which is kept once, under `sources`.
+text that was judged, which is kept once, under `sources`. `carried` lists the mutants whose verdicts
+are copies, and you needn't touch it when you delete one.
 
 An operator's estimate is (equivalent + 1) / (equivalent + killable + 2), so it starts at 50%.
 [NOTES.md](NOTES.md) has the finer rules.
+
+## Carrying verdicts to code that has moved
+`--carry` copies lapsed verdicts and notes to the survivors that match them, and asks nothing. Without
+it, nothing is ever carried. Add `--status` for a preview, which writes nothing. Here the example's
+file is renamed after three verdicts:
+
+    $ printf 'killable\nskip\nequivalent\n' | tmp/survivors example/report.json tmp/cart.json
+    ...
+    $ sed 's/cart.js/basket.js/' example/report.json > tmp/renamed.json
+    $ tmp/survivors tmp/renamed.json tmp/cart.json --carry --status
+    killable    src/basket.js:5:12 ArithmeticOperator, from src/cart.js:5:12
+    equivalent  src/basket.js:11:27 BlockStatement, from src/cart.js:11:27
+    Would carry 2 verdicts and 0 notes.
+    ...
+    $ tmp/survivors tmp/renamed.json tmp/cart.json --carry
+    killable    src/basket.js:5:12 ArithmeticOperator, from src/cart.js:5:12
+    equivalent  src/basket.js:11:27 BlockStatement, from src/cart.js:11:27
+    Carried 2 verdicts and 0 notes.
+
+    Operator               Equivalent  Killable  Skipped  Left  Estimate
+    ArithmeticOperator              0         1        0     0     33.3%
+    BlockStatement                  1         0        0     0     66.7%
+    ConditionalExpression           0         0        0     2     50.0%
+    EqualityOperator                0         0        0     2     50.0%
+    Reviewed 2 of 6 survivors.
+
+**Matching is a guess from nearby lines. An edit further away can make a carried verdict untrue,** so
+read the preview first. A carried verdict counts like any other, is just as final and can be carried
+again. `--status` ends its line with `(carried)`.
+
+- A lapsed mutant's *stretch* is its own lines and up to three on each side, in the text that was
+  judged. It matches a survivor with the same file name, operator and replacement, if the stretch
+  occurs exactly once in each text, as whole lines, and the survivor has the same place in it.
+- A file that isn't in the report was renamed if exactly one file there has its whole judged text. Its
+  mutants match that file's survivors with the same location, operator and replacement.
+- A survivor that has a verdict, even a skip, gets nothing. If several mutants match one, only that
+  whose text entered the verdicts file last counts, and then the first by file name.
+- The verdict is copied unless it's a skip, and the note unless the survivor has one. A line starts
+  with `note` if that's all that was copied. The originals stay saved, tied to their own text.
+
+A carry needs an existing verdicts file, and may run during a review. Since the originals stay, each
+carry makes the file larger, and a save takes about four times the file's size in memory.
 
 ## What's proved
 Each point ends with where its proof stops.
@@ -61,13 +104,13 @@ Each point ends with where its proof stops.
   editor are only tested.
 - **Saving.** Every save keeps all the verdicts and sources that it read from the file, lapsed or not,
   and all the notes but one that was edited. If the file is missing, it keeps those that the session
-  holds. Apart from tying old ones, it adds no verdict but the one that was given, and ignores a
-  mutant's second. A source that it adds is under its own SHA-256. An edited note gets the new text,
-  and keeps the file's too if that changed meanwhile. A file that can't be read as verdicts isn't
-  replaced, and what's written always reads back the same. A verdict or a note is called saved only
-  after its save has succeeded. `--status` never saves. Apart from your pager and editor, and the
-  editor's draft, nothing else writes a file. That a save goes to the file that you named, that the
-  disk keeps it and that sessions take turns is only tested.
+  holds. Apart from tying old ones and a carry's copies, it adds no verdict but the one that was given,
+  and ignores a mutant's second. A source that it adds is under its own SHA-256. An edited note gets
+  the new text, and keeps the file's too if that changed meanwhile. A file that can't be read as
+  verdicts isn't replaced, and what's written always reads back the same. A verdict or a note is called
+  saved only after its save has succeeded. `--status` never saves. Apart from your pager and editor,
+  and the editor's draft, nothing else writes a file. That a save goes to the file that you named, that
+  the disk keeps it and that sessions take turns is only tested.
 - **The text that was judged.** A verdict counts toward the estimates and the next choice only for the
   survivor with its file, place, change and SHA-256, and the verdicts file has a source for every tied
   entry. A file is called changed just when it has survivors, and verdicts on other texts alone. This
@@ -77,6 +120,12 @@ Each point ends with where its proof stops.
   when a survivor has its file, place, change and lines, and has none yet. The others are kept as they
   were. Every save does this. A review saves before it chooses its first mutant. That `--status`
   counts old entries is only tested.
+- **Carrying.** A carry copies just what the rules above call for: all of it, and nothing else. It
+  marks just the verdicts that it copies, and changes or removes no verdict or note. A second carry on
+  the result copies nothing. Nothing is carried without `--carry`, a preview never saves, and `Carried`
+  is only said of the copies that a save has just stored. How a text is split into lines, that the file
+  keeps its texts in order, that a second run finds nothing more after reading the file again, the
+  printed lines and totals, and that a preview prints what a carry would, are only tested.
 
 ## What's checked at run time
 - Expected changes are compared in 128 bits. An overflow would stop the program, and not choose the
@@ -95,6 +144,11 @@ Each point ends with where its proof stops.
   reports.
 - That a saved verdict or note survives kills, power cuts, a failing disk and a second session, on a
   simulated machine, and that two edits of a note at once are both kept.
+- That carries do what a slow model does, over drawn histories of edits and renames.
+- That a carry is saved whole or not at all, whatever fails, and takes turns with a review or another
+  carry.
+- The time to carry 100,000 verdicts, which is a second or two, and the time and the memory to carry
+  16,000 on one line.
 - A review of 100,000 survivors, against an exact model. Each verdict rewrites the whole file, which
   takes about a third of a second at that size.
 - The time, the memory and the file's size with 16,000 survivors on one line.
