@@ -1,9 +1,13 @@
 # Notes
 
 ## Open questions
-- Two mutants of one file and one judged text can match the same survivor, if one's stretch is cut
-  short by the text's start and the other's by its end. The ticket doesn't say which counts. Today
-  it's the first by location.
+- An import is meant to give each survivor the verdict that it has in FILE, but if I have a different
+  one, that would break rule 1. Today mine stands, even if it's a skip or was carried, and standard
+  error names the survivor and both verdicts. The rest is imported, its note too, with exit code 0.
+  Should FILE's verdict ever win?
+- Likewise, replacing my note with a different one from FILE would break rule 7. Today both are kept:
+  the paragraphs of FILE's note that mine lacks are added at its end, and that counts as one note.
+  Should FILE's replace mine, or stay behind?
 
 ## Rules that must always hold
 1. No mutant gets two verdicts, and a verdict that I gave is never changed or dropped.
@@ -20,6 +24,9 @@
 10. Carrying never changes or removes a saved verdict or note, and a second carry straight after it
     carries nothing.
 11. A carry is saved whole or not at all, and before I'm told of it. A preview writes nothing.
+12. An import gives a verdict or a note only to the mutant that has it in FILE, and only reads FILE.
+13. A second import of the same file, straight after the first, imports nothing.
+14. An import is saved whole or not at all, and before I'm told of it. A preview writes nothing.
 
 ## Other rules
 - A mutant's expected change is how far its verdict would move its operator's estimate, up or down,
@@ -32,20 +39,29 @@
 - Only the status `Survived` counts. `NoCoverage` mutants aren't offered.
 - Mutants that make the same change at the same place, by the same operator, are one mutant.
 - A verdict or a note in the first format, which kept no source, applies to a survivor with the same
-  file, location, operator, replacement and own lines. The first review or carry that has such a
-  survivor ties it to that report's text as it starts. Until then it's kept under `untied`, and stays
+  file, location, operator, replacement and own lines. The first review, carry or import that has such
+  a survivor ties it to that report's text as it starts. Until then it's kept under `untied`, and stays
   there if a merge by hand has given that survivor another. One whose mutant is now killed isn't tied.
-  An untied entry is never carried.
-- Once a review or a carry has saved the file, the program that wrote the first format refuses it,
-  even if nothing was carried. A program from before `--carry` refuses a file with a carried verdict.
+  An untied entry is never carried. One in an import's FILE stays untied there, and its copy is tied.
+- Once a review, a carry or an import has saved the file, the program that wrote the first format
+  refuses it, even if nothing was copied. A program from before `--carry` refuses a file with a carried
+  verdict.
 - A mutant's own lines run from its start's line to its end's, even if it ends in column 1. An empty
   file has no lines, so its mutants are carried only by a rename.
+- If two mutants of one file and one judged text match the same survivor, the first by location counts.
 - A file with no survivors still counts when a renamed file's text is looked for.
 - Nothing is carried by its stretch from a source that was edited by hand, so that it no longer has
   its SHA-256, or from an entry whose location isn't in its source.
 - A carried verdict or note that I delete is carried again by the next carry, unless the survivor has
   a verdict by then. A verdict that I give in its place isn't marked as carried.
-- Carrying 100,000 verdicts takes under ten seconds. So do 16,000 on one line, in under 200 MB.
+- Carrying 100,000 verdicts takes under ten seconds. So do 16,000 on one line, and their first carry
+  takes under 200 MB.
+- An import that copies nothing still creates my file, or ties its first-format entries. But if FILE
+  is my own file, by any name, nothing is imported or written.
+- A text enters my file with the first verdict or note that's imported for it, so a later carry takes
+  it for the latest, wherever it stood in FILE.
+- A verdict that I already have keeps its own mark, or its lack of one, whatever FILE's has.
+- A note's paragraphs are what lies between its empty lines. An empty note in FILE isn't imported.
 - A file isn't called changed for lapsed notes or untied verdicts alone. An untied verdict that applies
   counts as one on this text, even for `--status`.
 - A report is refused if a survivor has no replacement, or its location isn't in its source. Columns
@@ -63,11 +79,12 @@
   part of one is ignored, I'm asked to press Enter. None from a pipe or a file is ignored.
 - A blank line, or a wrong answer that's typed on a terminal, is asked again. An unknown answer in a
   pipe is printed without the blanks around it, and with its control characters escaped.
-- Several sessions and carries may share a verdicts file. The first verdict on a mutant stands, and a
-  session that gives a different one is told so. If a note changes while it's in my editor, both
+- Several sessions, carries and imports may share a verdicts file. The first verdict on a mutant stands,
+  and a session that gives a different one is told so. If a note changes while it's in my editor, both
   versions are kept.
-- A note can be written until its mutant has a verdict. It's saved as the editor closes, without
-  the blanks at its end, and an empty one is removed. If the save fails, the note is printed.
+- A note can be written until its mutant has a verdict, and imported even after that. It's saved as
+  the editor closes, without the blanks at its end, and an empty one is removed. If the save fails, the
+  note is printed.
 - If the pager fails, the change is printed. If the editor fails, the review goes on.
 - The editor shares the program's input, so it may read answers that come from a pipe.
 - Control characters in a report or a note are shown as U+FFFD, and a tab as four spaces.
