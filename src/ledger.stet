@@ -85,7 +85,8 @@ fn keep_source(edit sources: Map<Text, Text>, code: Source) {
   if not sources.has(code.digest) { sources[code.digest] = code.text }
 }
 
-// What a survivor gets from the lapsed mutant `origin`.
+// What a survivor gets from `origin`. That's a lapsed mutant in a carry, and in an import it's the
+// same mutant, in the other file.
 pub data Transfer { origin: Mutant, survivor: Mutant, verdict: Verdict?, note: Text? }
 
 // `code` is the source that the survivor was read from.
@@ -115,6 +116,20 @@ pub fn Ledger.receive(edit self, transfer: Transfer, code: Source) {
   }
 
   if transfer.note is some(note) and not @notes.has(survivor) { @notes[survivor] = note }
+}
+
+// Takes in what an import brings. `code` is the source that the survivor was read from.
+pub fn Ledger.adopt(edit self, transfer: Transfer, code: Source, is_carried: Bool) {
+  require transfer.survivor.source == code.digest
+
+  Transfer { survivor, .. } = transfer
+  keep_source(edit @sources, code)
+  if transfer.verdict is some(verdict) and not @verdicts.has(survivor) {
+    @verdicts[survivor] = verdict
+    if is_carried { @carried.add(survivor) }
+  }
+
+  if transfer.note is some(note) and @note(survivor).is_empty() { @notes[survivor] = note }
 }
 
 pub fn Ledger.note(self, mutant: Mutant) -> Str { @notes.get(mutant) else "" }
