@@ -1,4 +1,4 @@
-// survivors REPORT VERDICTS [--status] [--carry] [--context LINES]
+// survivors REPORT VERDICTS [--status] [--carry | --import FILE] [--context LINES]
 import cli
 import io
 import system
@@ -20,11 +20,15 @@ data Options {
   verdicts: cli.File,  // where verdicts are saved, and resumed from
   status: Bool,  // print the verdicts, notes and estimates so far, and ask nothing
   carry: Bool,  // copy lapsed verdicts and notes to code that has moved; --status previews it
+  import_from: cli.File?,  // copy the verdicts and notes in another file; --status previews it
   context: Size = 8,  // how many lines to show on each side of a change
-}
+} where not carry or import_from is none, "--import can't be used with --carry"
 
 Options is cli.Cli {
-  report as "REPORT", verdicts as "VERDICTS", context as "-C --context LINES"
+  report as "REPORT",
+  verdicts as "VERDICTS",
+  import_from as "--import FILE",
+  context as "-C --context LINES"
 }
 
 fn run(options: Options) {
@@ -34,6 +38,10 @@ fn run(options: Options) {
   report = store.load_report(options.report.path())
   if options.carry {
     return run_carry(report, options.verdicts.path(), is_preview: options.status)
+  }
+
+  if options.import_from is some(other) {
+    return run_import(report, options.verdicts.path(), other.path(), is_preview: options.status)
   }
 
   if not options.status {
@@ -63,6 +71,22 @@ fn run_carry(report: Report, path: Path, is_preview: Bool) {
 
   session.warn_of_changes(report, changed.ledger)
   io.write_stdout(summary.carried(changed.transfers, is_preview))
+  io.write_stdout(summary.estimates(report.survivors, changed.ledger))
+}
+
+fn run_import(report: Report, path: Path, other: Path, is_preview: Bool) {
+  theirs = store.load_existing(other, report)
+  changed = if is_preview {
+    store.preview_import(path, report, theirs)
+  } else if io.is_same_file(path, other) {
+    // There's nothing to import, and a save would write the file that's only to be read.
+    store.Changed { ledger: theirs }
+  } else {
+    store.save_import(path, report, theirs)
+  }
+
+  session.warn_of_changes(report, changed.ledger)
+  io.write_stdout(summary.imported(changed.transfers, is_preview))
   io.write_stdout(summary.estimates(report.survivors, changed.ledger))
 }
 

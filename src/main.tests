@@ -7,7 +7,7 @@ import server/scenarios {
 }
 import ./ledger { Ledger, LedgerV1, MutantV1, Transfer, Verdict }
 import ./report { Mutant }
-import ./source { Location, Position, Source }
+import ./source { Excerpt, Location, Position, Source }
 import ./samples { code, entry, entry_for, file_of, mutant, old_mutant, report_of, report_on }
 
 // Runs a test's commands on a machine that has a report with three survivors.
@@ -627,6 +627,195 @@ test "whatever fails in a review and a carry, what either one told of is kept" w
     expect verdicts.count(verdict => verdict == :equivalent) == 3 + ledger.carried.size
     expect ledger.carried.is_empty() or verdicts.size == 6
     expect printed.is_empty() or printed.count(", from ") == ledger.carried.size
+  })
+}
+
+const total = """
+  function total(a, b) \{
+    const sum = a + b;
+    const cached = true;
+    const left = a - b;
+    return sum > left;
+  }
+
+  """
+
+const ready = "export const ready = true;\n"
+
+// The four mutants in a.js, which is `total`, and then the one in b.js.
+fn two_files_mutants(b_text: Str = ready) -> List<Mutant> {
+  changes: List<(Text, Text, Text, [Int; 3])> = [
+    ("a.js", "ArithmeticOperator", "a - b", [2, 15, 20]),
+    ("a.js", "BooleanLiteral", "false", [3, 18, 22]),
+    ("a.js", "ArithmeticOperator", "a + b", [4, 16, 21]),
+    ("a.js", "EqualityOperator", "sum >= left", [5, 10, 20]),
+    ("b.js", "BooleanLiteral", "false", [1, 22, 26]),
+  ]
+
+  changes.map(((file, operator, replacement, at)) => {
+    start = Position { line: at[0], column: at[1] }
+    location = Location { start, end: Position { ..start, column: at[2] } }
+    source = Source(if file == "a.js" { total } else { b_text }).digest
+    Mutant { file, location, operator, replacement, source }
+  })
+}
+
+// In the later report, the third mutant is killed and b.js is edited.
+fn write_two_files_report(is_later: Bool) {
+  b_text = if is_later { "{ready}ready.toString();\n" } else { copy ready }
+  var entries = two_files_mutants(b_text).map(entry_for)
+  if is_later { entries[2] = entries[2].replace("Survived", "Killed") }
+  write_file("report", report_on([
+    file_of("a.js", total, entries[..4]),
+    file_of("b.js", b_text, entries[4..]),
+  ]))
+}
+
+const wide_heading = "Operator            Equivalent  Killable  Skipped  Left  Estimate\n"
+
+test "an import brings what I lack, with its marks, and brings it once" with scenarios {
+  mutants = two_files_mutants()
+  var mine = Ledger(), theirs = Ledger()
+  for at in [0, 2] { mine.judge(mutants[at], Source(total), :killable) }
+  theirs.receive(
+    Transfer {
+      origin: mutants[4],
+      survivor: mutants[4],
+      verdict: :equivalent,
+      note: "Nothing reads it.",
+    },
+    Source(ready),
+  )
+
+  theirs.receive(
+    Transfer { origin: mutants[0], survivor: mutants[0], verdict: :killable, note: none },
+    Source(total),
+  )
+
+  theirs.judge(mutants[1], Source(total), :skip)
+  theirs.revise_note(mutants[3], Source(total), "", "Try b = 0.")
+  estimates = "\n{wide_heading}"
+    + "ArithmeticOperator           0         2        0     0     25.0%\n"
+    + "BooleanLiteral               1         0        1     0     66.7%\n"
+    + "EqualityOperator             0         0        0     1     50.0%\n"
+    + "Reviewed 4 of 5 survivors.\n"
+
+  with_tool(() => {
+    write_two_files_report(is_later: false)
+    write_file("verdicts", mine.encode())
+    write_file("other", json.encode(theirs))
+    expect run_command("report verdicts --import other", input: "k\n") == CommandResult {
+      stdout: "skip        a.js:3:18 BooleanLiteral\n"
+        + "note        a.js:5:10 EqualityOperator\n"
+        + "equivalent  b.js:1:22 BooleanLiteral\n"
+        + "Imported 2 verdicts and 2 notes.\n{estimates}",
+    }
+
+    expect run_command("report verdicts --import other")
+      == CommandResult { stdout: "Imported 0 verdicts and 0 notes.\n{estimates}" }
+    expect run_command("report verdicts --status") == CommandResult {
+      stdout: "killable    a.js:2:15 ArithmeticOperator: a + b -> a - b\n"
+        + "skip        a.js:3:18 BooleanLiteral: true -> false\n"
+        + "killable    a.js:4:16 ArithmeticOperator: a - b -> a + b\n"
+        + "unreviewed  a.js:5:10 EqualityOperator: sum > left -> sum >= left\n"
+        + "  | Try b = 0.\n"
+        + "equivalent  b.js:1:22 BooleanLiteral: true -> false (carried)\n"
+        + "  | Nothing reads it.\n{estimates}",
+    }
+
+    expect read_file("other") == json.encode(theirs)
+  })
+}
+
+test "an import is previewed, makes my file, and leaves lapsed and killed entries" with scenarios {
+  mutants = two_files_mutants()
+  var theirs = Ledger()
+  theirs.judge(mutants[0], Source(total), :equivalent)
+  expected = copy theirs
+  theirs.judge(mutants[2], Source(total), :killable)
+  theirs.judge(mutants[4], Source(ready), :equivalent)
+  theirs.revise_note(mutants[4], Source(ready), "", "Nothing reads it.")
+  line = "equivalent  a.js:2:15 ArithmeticOperator\n"
+  estimates = "\n{wide_heading}"
+    + "ArithmeticOperator           1         0        0     0     66.7%\n"
+    + "BooleanLiteral               0         0        0     2     50.0%\n"
+    + "EqualityOperator             0         0        0     1     50.0%\n"
+    + "Reviewed 1 of 4 survivors.\n"
+
+  with_tool(() => {
+    write_two_files_report(is_later: true)
+    write_file("other", theirs.encode())
+    expect run_command("report verdicts --import other --status")
+      == CommandResult { stdout: "{line}Would import 1 verdict and 0 notes.\n{estimates}" }
+    expect read_file("verdicts") is none
+    expect run_command("report verdicts --import other")
+      == CommandResult { stdout: "{line}Imported 1 verdict and 0 notes.\n{estimates}" }
+    expect saved() == expected
+  })
+}
+
+test "an import takes old entries that apply, and warns of my changed files" with scenarios {
+  mutants = two_files_mutants()
+  var mine = Ledger()
+  mine.judge(mutants[4], Source(ready), :killable)
+  Mutant { file, location, operator, replacement, .. } = mutants[1]
+  original = Excerpt { before: "  const cached = ", inside: "true", after: ";" }
+  judged = MutantV1 { file, location, operator, original, replacement }
+  theirs = LedgerV1 {
+    verdicts: Map.of_pairs([(judged, Verdict.equivalent)]),
+    notes: Map.of_pairs([(judged, "Never read.")]),
+  }
+
+  with_tool(() => {
+    write_two_files_report(is_later: true)
+    write_file("verdicts", mine.encode())
+    write_file("other", json.encode(theirs))
+    expect run_command("report verdicts --import other") == CommandResult {
+      stdout: "equivalent  a.js:3:18 BooleanLiteral\nImported 1 verdict and 1 note.\n\n{wide_heading}"
+        + "ArithmeticOperator           0         0        0     1     50.0%\n"
+        + "BooleanLiteral               1         0        0     1     66.7%\n"
+        + "EqualityOperator             0         0        0     1     50.0%\n"
+        + "Reviewed 1 of 4 survivors.\n",
+      stderr: changed("b.js"),
+    }
+
+    expect read_file("other") == json.encode(theirs)
+  })
+}
+
+test "an import ties my old entries first, unless it's of my own file" with scenarios {
+  with_tool(() => {
+    write_reports()
+    write_file("verdicts", old_file)
+    write_file("other", judged_file)
+    estimates = "\n{heading}BooleanLiteral           1         0        0     0     66.7%\n"
+      + "Reviewed 1 of 1 survivor.\n"
+
+    expect run_command("first verdicts --import {each("verdicts", "./verdicts")}")
+      == CommandResult { stdout: "Imported 0 verdicts and 0 notes.\n{estimates}" }
+    expect read_file("verdicts") == old_file
+    expect run_command("first verdicts --import other") == CommandResult {
+      stdout: "note        a.js:2:10 BooleanLiteral\nImported 0 verdicts and 1 note.\n{estimates}",
+    }
+
+    expect saved() == Ledger.decode(judged_file)
+  })
+}
+
+test "an import that's refused writes nothing" with scenarios {
+  with_tool(() => {
+    write_reports()
+    mine = each(none, some(old_file))
+    if mine is some(text) { write_file("verdicts", text) }
+    write_file("other", judged_file)
+    write_file("damaged", each("", judged_file.replace("equivalent", "unsure")))
+    options = each("", "--status")
+    expect_refusal("first verdicts --import absent {options}", "absent: no such file or folder")
+    expect_refusal("first verdicts --import damaged {options}", "damaged: invalid verdicts file: ")
+    expect_refusal("first damaged --import other {options}", "damaged: invalid verdicts file: ")
+    both = run_command("first verdicts --import other --carry {options}")
+    expect both.exit_code == 2 and both.stdout == ""
+    expect read_file("verdicts") == mine
   })
 }
 

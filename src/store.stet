@@ -1,10 +1,11 @@
-// The files of a session: the report, which is only read, and the ledger.
+// The files of a session: the report and an import's file, which are only read, and the ledger.
 import io
 import ./carry
 import ./ledger {
   Ledger, Transfer, Verdict, is_revision, keeps_all_notes, keeps_order, keeps_sources,
   keeps_verdicts,
 }
+import ./merge
 import ./report { Mutant, Report }
 
 // A file that can't be used. The message names it.
@@ -24,6 +25,12 @@ pub fn load_ledger(path: Path, report: Report) -> Ledger {
     fail FileProblem { message: e.unquoted() }
   }
 
+  decode(path, contents).tied_to(report)
+}
+
+// The same, but a missing file is an error.
+pub fn load_existing(path: Path, report: Report) -> Ledger {
+  contents = io.read(path) catch e { fail FileProblem { message: e.unquoted() } }
   decode(path, contents).tied_to(report)
 }
 
@@ -82,15 +89,30 @@ pub fn save_carry(path: Path, report: Report) -> Changed {
 
 // Returns what `save_carry` would, but leaves the file alone.
 pub fn preview_carry(path: Path, report: Report) -> Changed {
-  contents = io.read(path) catch e { fail FileProblem { message: e.unquoted() } }
-  var ledger = decode(path, contents).tied_to(report)
+  var ledger = load_existing(path, report)
   transfers = carry.apply(edit ledger, report)
   Changed { ledger, transfers }
 }
 
-type Change = nothing | verdict(Mutant, Verdict) | note(Mutant, opened: Text, edited: Text) | carry
+pub fn save_import(path: Path, report: Report, theirs: Ledger) -> Changed {
+  change_ledger(path, report, Ledger(), :merge(theirs))
+}
 
-// The ledger after a change, and what was copied, if the change was a carry.
+// Returns what `save_import` would, but leaves the file alone.
+pub fn preview_import(path: Path, report: Report, theirs: Ledger) -> Changed {
+  var ledger = load_ledger(path, report)
+  transfers = merge.apply(edit ledger, theirs, report)
+  Changed { ledger, transfers }
+}
+
+type Change =
+  | nothing
+  | verdict(Mutant, Verdict)
+  | note(Mutant, opened: Text, edited: Text)
+  | carry
+  | merge(theirs: Ledger)
+
+// The ledger after a change, and what was copied, if the change was a carry or an import.
 pub data Changed { ledger: Ledger, transfers: List<Transfer> = [] }
 
 // Reads the file again, under a lock, so that what other sessions have saved is kept. `known` is
@@ -139,6 +161,8 @@ fn rewrite(path: Path, contents: [u8]?, report: Report, known: Ledger, change: C
       and keeps_order(was.sources, now.sources)
       and if change is :carry {
         carry.is_carry(result.changed.transfers, was, now, report) and keeps_all_notes(was, now)
+      } else if change is :merge(_) {
+        true
       } else {
         gives_only(change, was, now)
           and keeps_notes(change, was, now)
@@ -159,6 +183,7 @@ fn rewrite(path: Path, contents: [u8]?, report: Report, known: Ledger, change: C
     :note(mutant, opened, edited) =>
       ledger.revise_note(mutant, report.sources[mutant.file], opened, edited)
     :carry => transfers = carry.apply(edit ledger, report)
+    :merge(theirs) => transfers = merge.apply(edit ledger, theirs, report)
   }
 
   Saved { text: ledger.encode(), changed: Changed { ledger, transfers } }

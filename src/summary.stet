@@ -99,15 +99,23 @@ fn one_line(code: Str) -> Text { code.lines().map(line => line.trim()).join(" ")
 
 // Where each survivor's copies came from, and then the totals.
 pub fn carried(transfers: [Transfer], is_preview: Bool) -> Text {
-  var text = ""
-  for Transfer { origin, survivor, verdict, .. } in transfers {
-    line = "{(verdict?.name else "note").pad_end(10)}  {survivor.title()}, from {origin.place()}"
-    text.add("{page.printable(line)}\n")
-  }
+  lines = transfers.map(each => page.printable("{copied(each)}, from {each.origin.place()}") + "\n")
+  lines.join("") + totals(if is_preview { "Would carry" } else { "Carried" }, transfers)
+}
 
+pub fn imported(transfers: [Transfer], is_preview: Bool) -> Text {
+  lines = transfers.map(each => page.printable(copied(each)) + "\n")
+  lines.join("") + totals(if is_preview { "Would import" } else { "Imported" }, transfers)
+}
+
+fn copied(transfer: Transfer) -> Text {
+  "{(transfer.verdict?.name else "note").pad_end(10)}  {transfer.survivor.title()}"
+}
+
+fn totals(verb: Str, transfers: [Transfer]) -> Text {
   verdicts = transfers.count(each => each.verdict is not none).with_noun("verdict", "verdicts")
   notes = transfers.count(each => each.note is not none).with_noun("note", "notes")
-  text + "{if is_preview { "Would carry" } else { "Carried" }} {verdicts} and {notes}.\n\n"
+  "{verb} {verdicts} and {notes}.\n\n"
 }
 
 // A row for each operator, in order of name, and then the progress.
