@@ -118,7 +118,8 @@ pub fn Ledger.receive(edit self, transfer: Transfer, code: Source) {
   if transfer.note is some(note) and not @notes.has(survivor) { @notes[survivor] = note }
 }
 
-// Takes in what an import brings. `code` is the source that the survivor was read from.
+// Takes in what an import brings, with its note below any that's here. `code` is the source that
+// the survivor was read from.
 pub fn Ledger.adopt(edit self, transfer: Transfer, code: Source, is_carried: Bool) {
   require transfer.survivor.source == code.digest
 
@@ -129,7 +130,11 @@ pub fn Ledger.adopt(edit self, transfer: Transfer, code: Source, is_carried: Boo
     if is_carried { @carried.add(survivor) }
   }
 
-  if transfer.note is some(note) and @note(survivor).is_empty() { @notes[survivor] = note }
+  if transfer.note is some(added) { @notes[survivor] = appended(@note(survivor), added) }
+}
+
+pub fn appended(note: Str, added: Str) -> Text {
+  if note.is_empty() { added } else { "{note}\n\n{added}" }
 }
 
 pub fn Ledger.note(self, mutant: Mutant) -> Str { @notes.get(mutant) else "" }

@@ -802,6 +802,22 @@ test "an import ties my old entries first, unless it's of my own file" with scen
   })
 }
 
+test "a note that's imported while mine is in the editor is kept too" with scenarios {
+  var theirs = Ledger()
+  theirs.revise_note(mutant(1, "Math"), code(), "", "theirs")
+  with_tool(() => {
+    Exec.register("sh", editor())
+    write_file("other", theirs.encode())
+    session = start_note("mine")
+    expect run_command("report verdicts --import other").stdout.contains("0 verdicts and 1 note.")
+    expect becomes_true(2m, () => session.stdout().contains("Saved the note."))
+    expect run_command("report verdicts --import other").stdout.contains("0 verdicts and 0 notes.")
+    expect run_command("report other --import verdicts").stdout.contains("0 verdicts and 1 note.")
+    expect run_command("report {each("verdicts", "other")} --status").stdout
+      .starts_with("unreviewed  a.js:1:3 Math: + -> -\n  | theirs\n  | \n  | mine\n\n")
+  })
+}
+
 test "an import that's refused writes nothing" with scenarios {
   with_tool(() => {
     write_reports()

@@ -22,7 +22,22 @@ fn transfer(mine: Ledger, theirs: Ledger, survivor: Mutant) -> Transfer? {
   Transfer { origin: survivor, survivor, verdict, note }
 }
 
-// Returns what their note adds to mine, if anything.
+// Returns what their note adds to mine, if anything. It goes by paragraphs, so that notes don't
+// keep growing when two files are imported into each other.
 fn lacking(mine: Str, theirs: Str) -> Text? {
-  if mine.is_empty() and not theirs.is_empty() { theirs } else { none }
+  if theirs.is_empty() or theirs == mine { return none }
+  if mine.is_empty() { return theirs }
+
+  added = paragraphs(theirs).filter(paragraph => not has_paragraph(mine, paragraph))
+  if added.is_empty() { none } else { added.join("\n\n") }
+}
+
+fn paragraphs(note: Str) -> List<Text> {
+  note.split_text("\n\n")
+    .map(part => copy part.trim_chars("\n"))
+    .filter(part => not part.is_empty())
+}
+
+fn has_paragraph(note: Str, paragraph: Str) -> Bool {
+  "\n\n{note}\n\n".contains("\n\n{paragraph}\n\n")
 }

@@ -68,3 +68,55 @@ test "a note that was emptied by hand is no note" {
   expect apply(edit mine, holding(none, "Why?"), sample_report()).size == 1
   expect mine == holding(none, "Why?")
 }
+
+fn merged(my_note: Str, their_note: Str) -> Text {
+  var mine = holding(none, my_note)
+  _ = apply(edit mine, holding(none, their_note), sample_report())
+  mine.note(mutant(1, "Math"))
+}
+
+test merged {
+  "a\n\n\n", "\n\n\na"                    => "a\n\n\n"
+  "mine", "mine"                          => "mine"
+  "mine", ""                              => "mine"
+  "mine", "theirs"                        => "mine\n\ntheirs"
+  "mine", "mine\n\nmore"                  => "mine\n\nmore"
+  "mine\n\nmore", "more"                  => "mine\n\nmore"
+  "both\n\nmine", "first\n\nboth\n\nlast" => "both\n\nmine\n\nfirst\n\nlast"
+  "Try b = 10", "Try b = 1"               => "Try b = 10\n\nTry b = 1"
+  "not\nequivalent", "equivalent"         => "not\nequivalent\n\nequivalent"
+}
+
+table Piece | written: Str {
+  a         | "a"
+  b         | "b"
+  line_feed | "\n"
+  gap       | "\n\n"
+}
+
+fn note_of(pieces: [Piece]) -> Text { pieces.map(piece => copy piece.written).join("") }
+
+test "neither note's text is lost, and a second import adds none" (
+  my_pieces: List<Piece>,
+  their_pieces: List<Piece>,
+) {
+  (my_note, theirs) = (note_of(my_pieces), holding(none, note_of(their_pieces)))
+  var mine = holding(none, my_note)
+  _ = apply(edit mine, theirs, sample_report())
+  note = mine.note(mutant(1, "Math"))
+  expect note.starts_with(my_note)
+  expect note_of(their_pieces)
+    .split('\n')
+    .all(line => line.is_empty() or note.split('\n').has(line))
+  expect apply(edit mine, theirs, sample_report()).is_empty()
+}
+
+test "notes stop growing once two files have been imported into each other" (
+  my_pieces: List<Piece>,
+  their_pieces: List<Piece>,
+) {
+  (mine, theirs) = (note_of(my_pieces), note_of(their_pieces))
+  (here, there) = (merged(mine, theirs), merged(theirs, mine))
+  expect merged(here, there) == here
+  expect merged(here, merged(theirs, here)) == here
+}
