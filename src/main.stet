@@ -86,6 +86,10 @@ fn run_import(report: Report, path: Path, other: Path, is_preview: Bool) {
   }
 
   session.warn_of_changes(report, changed.ledger)
+  for line in summary.disagreements(report.survivors, changed.ledger, theirs) {
+    io.print_error("survivors: {line}")
+  }
+
   io.write_stdout(summary.imported(changed.transfers, is_preview))
   io.write_stdout(summary.estimates(report.survivors, changed.ledger))
 }

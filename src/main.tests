@@ -802,6 +802,40 @@ test "an import ties my old entries first, unless it's of my own file" with scen
   })
 }
 
+test "where the verdicts differ, mine stands, I'm told so, and the rest is imported"
+    with scenarios {
+  with_tool(() => {
+    _ = run_command("report verdicts", input: "s\n")
+    _ = run_command("report other", input: "e\nk\n")
+    warning = "survivors: a.js:1:3 Math stays skip, though the other file says equivalent\n"
+    estimates = "\nOperator  Equivalent  Killable  Skipped  Left  Estimate\n"
+      + "Logic              0         1        0     0     33.3%\n"
+      + "Math               0         0        1     1     50.0%\n"
+      + "Reviewed 2 of 3 survivors.\n"
+
+    for (option, verb) in [("--status", "Would import"), ("", "Imported")] {
+      expect run_command("report verdicts --import other {option}") == CommandResult {
+        stdout: "killable    a.js:3:3 Logic\n{verb} 1 verdict and 0 notes.\n{estimates}",
+        stderr: warning,
+      }
+    }
+
+    expect run_command("report verdicts --import other")
+      == CommandResult { stdout: "Imported 0 verdicts and 0 notes.\n{estimates}", stderr: warning }
+  })
+}
+
+test "an import's file names can't send commands to the terminal" with scenarios {
+  with_tool(() => {
+    write_file("report", report_on([returning_true("a\n\u{1b}.js", is_admin + is_cached, [2, 5])]))
+    _ = run_command("report verdicts", input: "k\n")
+    _ = run_command("report other", input: "e\ne\n")
+    outcome = run_command("report verdicts --import other")
+    expect outcome.stdout.starts_with("equivalent  a\u{fffd}\u{fffd}.js:5:10 BooleanLiteral\n")
+    expect outcome.stderr.starts_with("survivors: a\u{fffd}\u{fffd}.js:2:10 BooleanLiteral stays ")
+  })
+}
+
 test "a note that's imported while mine is in the editor is kept too" with scenarios {
   var theirs = Ledger()
   theirs.revise_note(mutant(1, "Math"), code(), "", "theirs")

@@ -108,6 +108,16 @@ pub fn imported(transfers: [Transfer], is_preview: Bool) -> Text {
   lines.join("") + totals(if is_preview { "Would import" } else { "Imported" }, transfers)
 }
 
+// A line for each survivor whose verdict in `theirs` wasn't imported, since `mine` has another.
+pub fn disagreements(survivors: [Mutant], mine: Ledger, theirs: Ledger) -> List<Text> {
+  survivors.filter_map(survivor => {
+    (kept, other) = (try mine.verdicts.get(survivor), try theirs.verdicts.get(survivor))
+    if kept == other { return none }
+
+    "{page.printable(survivor.title())} stays {kept.name}, though the other file says {other.name}"
+  })
+}
+
 fn copied(transfer: Transfer) -> Text {
   "{(transfer.verdict?.name else "note").pad_end(10)}  {transfer.survivor.title()}"
 }
