@@ -869,6 +869,72 @@ test "an import that's refused writes nothing" with scenarios {
   })
 }
 
+// Leaves "equivalent" for all three survivors in the other file, and a note on the first.
+fn write_other_file() {
+  var theirs = Ledger()
+  for judged in [mutant(1, "Math"), mutant(2, "Math"), mutant(3, "Logic")] {
+    theirs.judge(judged, code(), :equivalent)
+  }
+
+  theirs.revise_note(mutant(1, "Math"), code(), "", "theirs")
+  write_file("other", theirs.encode())
+}
+
+test "whatever fails, an import is saved whole or not at all" with scenarios {
+  with_tool(() => {
+    write_other_file()
+    if each(false, true) {
+      notes: Map<MutantV1, Text> = Map.of_pairs([(old_mutant(1), "mine")])
+      write_file("verdicts", json.encode(LedgerV1 { verdicts: Map(), notes }))
+    }
+
+    check_all_or_nothing("report verdicts --import other", reads: ["report verdicts --status"])
+  })
+}
+
+test "two imports at once take turns" with scenarios {
+  with_tool(() => {
+    write_other_file()
+    _ = run_command("report third", input: "k\n")
+    check_concurrent(
+      "report verdicts --import other",
+      "report verdicts --import {each("other", "third")}",
+    )
+  })
+}
+
+test "an import and a carry at once take turns" with scenarios {
+  with_tool(() => {
+    judge_and_move()
+    _ = run_command("report other", input: "k\n")
+    check_concurrent("report verdicts --import other", "report verdicts --carry")
+  })
+}
+
+test "whatever fails in a review and an import, what either one told of is kept" with scenarios {
+  with_tool(() => {
+    write_other_file()
+    (other, session) = (read_file("other"), start_command("report verdicts"))
+    printed = simulate(() => {
+      session.type_text("k\nk\nq\n")
+      importing = start_command("report verdicts --import other")
+      expect session.wait_for_exit(1h) is not none and importing.wait_for_exit(1h) is not none
+      importing.stdout()
+    })
+
+    power_loss()
+    ledger = saved()
+    verdicts = ledger.verdicts.values()
+    imported = verdicts.count(verdict => verdict == :equivalent)
+    expect session.stdout().count("Saved as") <= verdicts.count(verdict => verdict == :killable)
+    expect if ledger.notes.is_empty() { imported == 0 } else { verdicts.size == 3 }
+    expect printed.is_empty()
+      or (printed.contains("Imported {imported.with_noun("verdict", "verdicts")} and 1 note.")
+        and ledger.notes.size == 1)
+    expect read_file("other") == other
+  })
+}
+
 test "a verdict is on the disk before the next question" with scenarios {
   with_tool(() => {
     session = start_command("report verdicts")
@@ -1528,5 +1594,99 @@ test "verdicts and notes apply to the text that was judged, and to no other" (
     expect saved().verdicts.size == model.verdicts.size and saved().notes.size == model.notes.size
     expect saved().untied.verdicts.size == model.untied_verdicts.size
     expect saved().untied.notes.size == model.untied_notes.size
+  })
+}
+
+type Format = first | tied | carried | lapsed
+
+// What a verdicts file has for one mutant.
+data Held { format: Format, verdict: Verdict?, note: Remark? }
+type Remark = why | unsure
+
+fn Held.listed(self) -> Held {
+  if @format is :lapsed { Held { format: :tied, verdict: none, note: none } } else { self }
+}
+
+// Gives a file's text, with these for the Math mutants on the first three lines.
+fn file_holding(entries: [Held]) -> Text {
+  var untied = LedgerV1 { verdicts: Map(), notes: Map() }
+  for at, held in entries {
+    if held.format is not :first { continue }
+    if held.verdict is some(verdict) { untied.verdicts[old_mutant(at + 1)] = verdict }
+    if held.note is some(note) { untied.notes[old_mutant(at + 1)] = note.name }
+  }
+
+  var ledger = Ledger.decode(json.encode(untied))
+  for at, Held { format, verdict, note } in entries {
+    if format is :first { continue }
+    text = if format is :lapsed { Source("a + b\n".repeat(4)) } else { code() }
+    survivor = Mutant { ..mutant(at + 1, "Math"), source: text.digest }
+    if note is some(remark) { ledger.revise_note(survivor, text, "", remark.name) }
+    if format is :carried {
+      ledger.receive(Transfer { origin: survivor, survivor, verdict, note: none }, text)
+    } else if verdict is some(given) {
+      ledger.judge(survivor, text, given)
+    }
+  }
+
+  ledger.encode()
+}
+
+// What an import should print before its table, and what `--status` should list after it.
+fn model_import(pairs: [(Held, Held)], verb: Str) -> (Text, Text) {
+  var printed = "", listing = "", verdicts = 0, notes = 0
+  for at, pair in pairs {
+    (mine, theirs, title) = (pair.0.listed(), pair.1.listed(), "a.js:{at + 1}:3 Math")
+    gets_verdict = mine.verdict is none and theirs.verdict is not none
+    gets_note = theirs.note is not none and theirs.note != mine.note
+    judged = if gets_verdict { theirs } else { mine }
+    if gets_verdict { verdicts += 1 }
+    if gets_note { notes += 1 }
+    if gets_verdict and theirs.verdict is some(verdict) {
+      printed.add("{verdict.name.pad_end(10)}  {title}\n")
+    } else if gets_note {
+      printed.add("note        {title}\n")
+    }
+
+    remarks = [mine.note, if gets_note { theirs.note } else { none }].filter_map(note => note)
+    if judged.verdict is none and remarks.is_empty() { continue }
+    mark = if judged.verdict is not none and judged.format is :carried { " (carried)" } else { "" }
+    listing.add("{(judged.verdict?.name else "unreviewed").pad_end(10)}  {title}: + -> -{mark}\n")
+    listing.add(remarks.map(remark => "  | {remark.name}\n").join("  | \n"))
+  }
+
+  totals = "{verdicts.with_noun("verdict", "verdicts")} and {notes.with_noun("note", "notes")}"
+  ("{printed}{verb} {totals}.\n\n", listing)
+}
+
+test "an import does what a model does, whatever the two files hold" (pairs: [(Held, Held); 3])
+    with scenarios {
+  with_tool(() => {
+    // The third mutant is killed, so its entries stay behind.
+    entries = [entry(1, "Math"), entry(2, "Math"), entry(3, "Math", status: "Killed")]
+    (mine, theirs) =
+      (file_holding(pairs.map(pair => pair.0)), file_holding(pairs.map(pair => pair.1)))
+    write_file("report", report_of(entries))
+    write_file("third", report_of([entry(3, "Math")]))
+    write_file("verdicts", mine)
+    write_file("other", theirs)
+    third = run_command("third verdicts --status").stdout
+
+    preview = run_command("report verdicts --import other --status")
+    expect preview.stdout.cut_text("Operator").0 == model_import(pairs[..2], "Would import").0
+    expect read_file("verdicts") == mine
+
+    outcome = run_command("report verdicts --import other")
+    expect outcome
+      == CommandResult { ..preview, stdout: preview.stdout.replace("Would import", "Imported") }
+    (listing, estimates) = run_command("report verdicts --status").stdout.cut_text("Operator")
+    expect listing.trim() == model_import(pairs[..2], "Imported").1.trim()
+    expect estimates == outcome.stdout.cut_text("Operator").1
+    expect run_command("third verdicts --status").stdout == third
+
+    once = read_file("verdicts")
+    expect run_command("report verdicts --import other").stdout
+      .starts_with("Imported 0 verdicts and 0 notes.")
+    expect read_file("verdicts") == once and read_file("other") == theirs
   })
 }
