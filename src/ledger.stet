@@ -122,6 +122,15 @@ pub fn Ledger.receive(edit self, transfer: Transfer, code: Source) {
 // the survivor was read from.
 pub fn Ledger.adopt(edit self, transfer: Transfer, code: Source, is_carried: Bool) {
   require transfer.survivor.source == code.digest
+  claim every mutant: Mutant {
+    if mutant == transfer.survivor {
+      has_adopted(transfer, is_carried, old self, self)
+    } else {
+      is_untouched(mutant, old self, self)
+    }
+  }
+
+  claim identical(@untied, old @untied)
 
   Transfer { survivor, .. } = transfer
   keep_source(edit @sources, code)
@@ -131,6 +140,24 @@ pub fn Ledger.adopt(edit self, transfer: Transfer, code: Source, is_carried: Boo
   }
 
   if transfer.note is some(added) { @notes[survivor] = appended(@note(survivor), added) }
+}
+
+pub spec fn has_adopted(transfer: Transfer, is_carried: Bool, was: Ledger, now: Ledger) -> Bool {
+  Transfer { survivor, verdict, note, .. } = transfer
+  is_copied = verdict is not none and not was.verdicts.has(survivor)
+  now.verdicts.get(survivor) == (was.verdicts.get(survivor) else verdict)
+    and now.carried.has(survivor) == (was.carried.has(survivor) or (is_copied and is_carried))
+    and if note is some(added) {
+      now.notes.get(survivor) == appended(was.note(survivor), added)
+    } else {
+      now.notes.get(survivor) == was.notes.get(survivor)
+    }
+}
+
+pub spec fn is_untouched(mutant: Mutant, was: Ledger, now: Ledger) -> Bool {
+  now.verdicts.get(mutant) == was.verdicts.get(mutant)
+    and now.notes.get(mutant) == was.notes.get(mutant)
+    and now.carried.has(mutant) == was.carried.has(mutant)
 }
 
 pub fn appended(note: Str, added: Str) -> Text {

@@ -5,6 +5,7 @@ import system
 import user
 import ./ask
 import ./carry
+import ./merge
 import ./report { Report }
 import ./session
 import ./store
@@ -34,6 +35,7 @@ Options is cli.Cli {
 fn run(options: Options) {
   claim if options.status { store.change_ledger never called }
   claim if not options.carry { carry.apply never called }
+  claim if options.import_from is none { merge.apply never called }
 
   report = store.load_report(options.report.path())
   if options.carry {
@@ -75,6 +77,18 @@ fn run_carry(report: Report, path: Path, is_preview: Bool) {
 }
 
 fn run_import(report: Report, path: Path, other: Path, is_preview: Bool) {
+  // Nothing is saved until the other file has been read, and what was read is what's imported.
+  claim before store.save_import(_, _, from) {
+    last store.load_existing returned found and identical(from, found)
+  }
+
+  // It says that something was imported only if a save has just stored it.
+  claim before summary.imported(transfers, says_would) {
+    says_would
+      or transfers.is_empty()
+      or (last store.save_import returned saved and identical(transfers, saved.transfers))
+  }
+
   theirs = store.load_existing(other, report)
   changed = if is_preview {
     store.preview_import(path, report, theirs)

@@ -95,6 +95,12 @@ pub fn preview_carry(path: Path, report: Report) -> Changed {
 }
 
 pub fn save_import(path: Path, report: Report, theirs: Ledger) -> Changed {
+  claim if succeeds {
+    last change_ledger returned saved and identical(result, saved)
+  }
+
+  claim before rewrite(_, _, _, _, change) { change is :merge(from) and identical(from, theirs) }
+
   change_ledger(path, report, Ledger(), :merge(theirs))
 }
 
@@ -161,8 +167,8 @@ fn rewrite(path: Path, contents: [u8]?, report: Report, known: Ledger, change: C
       and keeps_order(was.sources, now.sources)
       and if change is :carry {
         carry.is_carry(result.changed.transfers, was, now, report) and keeps_all_notes(was, now)
-      } else if change is :merge(_) {
-        true
+      } else if change is :merge(theirs) {
+        merge.is_import(result.changed.transfers, was, theirs, now, report)
       } else {
         gives_only(change, was, now)
           and keeps_notes(change, was, now)
