@@ -74,27 +74,19 @@ spec fn holds(note: [u8], paragraph: [u8]) -> Bool {
 proof fn either_holds(a: [u8], b: [u8], paragraph: [u8]) {
   claim if holds(a, paragraph) or holds(b, paragraph) { holds(a + gap.bytes + b, paragraph) }
 
-  unfold holds(a, paragraph)
-  unfold holds(b, paragraph)
-  unfold holds(a + gap.bytes + b, paragraph)
+  // The gap between them ends the one's last paragraph, and begins the other's first.
   still_contains([], gap.bytes + a + gap.bytes, b + gap.bytes, gap.bytes + paragraph + gap.bytes)
   still_contains(gap.bytes + a, gap.bytes + b + gap.bytes, [], gap.bytes + paragraph + gap.bytes)
 }
 
 proof fn still_contains(before: [u8], text: [u8], after: [u8], part: [u8]) {
   claim if text.contains(part) { (before + text + after).contains(part) }
-
-  prove every at in 0..text.size + 1 {
-    not appears_at(text, part, at) or appears_at(before + text + after, part, before.size + at)
-  }
 }
 
 proof fn joining_holds_each(parts: [Text], paragraph: Text) {
   claim if parts.has(paragraph) { holds(parts.join(gap), paragraph) }
 
   last = parts.last() else return
-  unfold holds(last, last)
-  prove appears_at(gap.bytes + last.bytes + gap.bytes, gap.bytes + last.bytes + gap.bytes, 0)
   if parts.size > 1 {
     joining_holds_each(parts[..parts.size - 1], paragraph)
     either_holds(parts[..parts.size - 1].join(gap), last, paragraph)
