@@ -28,12 +28,12 @@ code 1. The verdicts before it stay saved.
 the location, the operator and the replacement are the same, and so is the file's whole source, apart
 from the kind of line end. Lapsed ones stay saved, aren't listed or counted, and apply again if that
 text comes back. Changes to other files, or to mutants' statuses, make nothing lapse. As a review or
-`--status` starts, and after a carry, standard error names each file that has survivors, and has
-verdicts on other texts but none on this one.
+`--status` starts, and after a carry or an import, standard error names each file that has survivors,
+and has verdicts on other texts but none on this one.
 
 In the verdicts file, each entry has its `file` and its `location`. Its `source` is the SHA-256 of the
 text that was judged, which is kept once, under `sources`. `carried` lists the mutants whose verdicts
-are copies, and you needn't touch it when you delete one.
+were carried, and you needn't touch it when you delete one.
 
 An operator's estimate is (equivalent + 1) / (equivalent + killable + 2), so it starts at 50%.
 [NOTES.md](NOTES.md) has the finer rules.
@@ -80,6 +80,30 @@ again. `--status` ends its line with `(carried)`.
 A carry needs an existing verdicts file, and may run during a review. Since the originals stay, each
 carry makes the file larger, and a save takes about four times the file's size in memory.
 
+## Importing from another verdicts file
+`--import FILE` copies the verdicts and notes that `--status` would list for FILE, with this report,
+into your verdicts file, and asks nothing. That includes skips, and lapsed entries stay behind. Add
+`--status` for a preview, which writes nothing.
+
+    $ printf 'killable\nquit\n' | tmp/survivors example/report.json tmp/mine.json
+    ...
+    $ printf 'equivalent\nskip\nquit\n' | tmp/survivors example/report.json tmp/theirs.json
+    ...
+    $ tmp/survivors example/report.json tmp/mine.json --import tmp/theirs.json
+    survivors: src/cart.js:5:12 ArithmeticOperator stays killable, though the other file says equivalent
+    skip        src/cart.js:11:7 ConditionalExpression
+    Imported 1 verdict and 0 notes.
+    ...
+
+- What you already have isn't copied or counted again. A line starts with `note` if that's all that
+  was copied, and a copied verdict is marked `(carried)` just if it is in FILE.
+- **If FILE has a different verdict, yours stands,** and standard error says so. To take FILE's, delete
+  your entry and import again.
+- **If FILE has a different note, both are kept.** The paragraphs that yours lacks are added below it.
+
+FILE is only read, and has to exist. Your file is created if it's missing. An import may run during a
+review, but `--import` can't be given with `--carry`.
+
 ## What's proved
 Each point ends with where its proof stops.
 
@@ -103,14 +127,15 @@ Each point ends with where its proof stops.
   which words are answers, an unknown one's message and exit code, and getting the text from the
   editor are only tested.
 - **Saving.** Every save keeps all the verdicts and sources that it read from the file, lapsed or not,
-  and all the notes but one that was edited. If the file is missing, it keeps those that the session
-  holds. Apart from tying old ones and a carry's copies, it adds no verdict but the one that was given,
-  and ignores a mutant's second. A source that it adds is under its own SHA-256. An edited note gets
-  the new text, and keeps the file's too if that changed meanwhile. A file that can't be read as
-  verdicts isn't replaced, and what's written always reads back the same. A verdict or a note is called
-  saved only after its save has succeeded. `--status` never saves. Apart from your pager and editor,
-  and the editor's draft, nothing else writes a file. That a save goes to the file that you named, that
-  the disk keeps it and that sessions take turns is only tested.
+  and all the notes but one that was edited, though an import may add to their ends. If the file is
+  missing, it keeps those that the session holds. Apart from tying old ones and the copies of a carry
+  or an import, it adds no verdict but the one that was given, and ignores a mutant's second. A source
+  that it adds is under its own SHA-256. An edited note gets the new text, and keeps the file's too if
+  that changed meanwhile. A file that can't be read as verdicts isn't replaced, and what's written
+  always reads back the same. A verdict or a note is called saved only after its save has succeeded.
+  `--status` never saves. Apart from your pager and editor, and the editor's draft, nothing else writes
+  a file. That a save goes to the file that you named, that the disk keeps it and that sessions take
+  turns is only tested.
 - **The text that was judged.** A verdict counts toward the estimates and the next choice only for the
   survivor with its file, place, change and SHA-256, and the verdicts file has a source for every tied
   entry. A file is called changed just when it has survivors, and verdicts on other texts alone. This
@@ -126,6 +151,15 @@ Each point ends with where its proof stops.
   is only said of the copies that a save has just stored. How a text is split into lines, that the file
   keeps its texts in order, that a second run finds nothing more after reading the file again, the
   printed lines and totals, and that a preview prints what a carry would, are only tested.
+- **Importing.** A survivor with no verdict gets the one that it has in FILE, and FILE's mark, and one
+  with no note gets FILE's. No verdict of yours changes, and no other mutant gets anything. Your note
+  stays at the start, ends up with each paragraph of FILE's, and is left alone if it had them all. A
+  second import on the result copies nothing. Nothing is imported without `--import`, or saved before
+  FILE has been read, a preview never saves, and `Imported` is only said of copies that a save has just
+  stored. How a note is split into paragraphs, that only the missing ones are added, that FILE is the
+  file that's read and isn't written, that its first-format entries count, that a second run finds
+  nothing more after reading the file again, the printed lines, totals and warnings, and that a preview
+  prints what an import would, are only tested.
 
 ## What's checked at run time
 - Expected changes are compared in 128 bits. An overflow would stop the program, and not choose the
@@ -149,6 +183,12 @@ Each point ends with where its proof stops.
   carry.
 - The time to carry 100,000 verdicts, which is a second or two, and the time and the memory to carry
   16,000 on one line.
+- That imports do what a model does, over drawn pairs of files, and that notes stop growing when two
+  files are imported into each other.
+- That an import is saved whole or not at all, whatever fails, and takes turns with a review, a carry
+  or another import.
+- The time to import from a file of 100,000 verdicts, which is a second or two, and the time and the
+  memory with 16,000 on one line.
 - A review of 100,000 survivors, against an exact model. Each verdict rewrites the whole file, which
   takes about a third of a second at that size.
 - The time, the memory and the file's size with 16,000 survivors on one line.

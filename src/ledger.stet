@@ -12,7 +12,7 @@ pub type Verdict = equivalent | killable | skip
 pub type Ledger {
   pub readonly verdicts: Map<Mutant, Verdict>,
   pub readonly notes: Map<Mutant, Text>,
-  pub readonly carried: Set<Mutant> = Set(),  // the mutants whose verdicts are copies
+  pub readonly carried: Set<Mutant> = Set(),  // the mutants whose verdicts a carry copied
   pub readonly untied: LedgerV1,
   pub readonly sources: Map<Text, Text>,
 }
