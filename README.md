@@ -105,61 +105,64 @@ FILE is only read, and has to exist. Your file is created if it's missing. An im
 review, but `--import` can't be given with `--carry`.
 
 ## What's proved
-Each point ends with where its proof stops.
+Each point ends with where its proof stops. The gaps that several share are listed after them.
 
 - **The survivors.** If a report is accepted, the list has every mutant that it marks `Survived`,
-  nothing else, and no repeats. It's in order of file name, location, operator and replacement, and
-  each one is known by the SHA-256 of the whole source that the report gives for its file. That valid
-  reports are accepted, and how line ends and columns are read, is only tested.
+  nothing else, and no repeats. It's in order of file name, location, operator and replacement. That
+  valid reports are accepted is only tested.
 - **The next mutant** is unreviewed, has the largest expected change, and is the first in that order
   among those that tie. There's none only when every survivor has a verdict. A session chooses from
   the verdicts that the file held at its latest save, so another session's may have come since.
 - **The estimates.** Every operator with a survivor has one, even with no verdicts or only skips. It's
-  the fraction above, counted from that operator's survivors, and is between 0 and 1. The percentage
-  for its row of the table, and for the line after a verdict, is that fraction to the nearest tenth,
-  from 0.0% to 100.0%. Laying out and printing those lines, and the table's Skipped and Left, are only
-  tested.
-- **The answer.** The menu gives a verdict only if the typed text starts its name, or if there's no
-  text and the last key was an arrow. A session lays out only the mutant that was chosen, in its own
-  file's source, and saves a verdict or a note only for that one. The verdict is the latest answer,
-  and the note is the editor's latest text. From a pipe, only blank lines are passed over, and nothing
-  is saved after an unknown answer. Working out the text and the last key from the terminal's bytes,
-  which words are answers, an unknown one's message and exit code, and getting the text from the
-  editor are only tested.
-- **Saving.** Every save keeps all the verdicts and sources that it read from the file, lapsed or not,
-  and all the notes but one that was edited, though an import may add to their ends. If the file is
-  missing, it keeps those that the session holds. Apart from tying old ones and the copies of a carry
-  or an import, it adds no verdict but the one that was given, and ignores a mutant's second. A source
-  that it adds is under its own SHA-256. An edited note gets the new text, and keeps the file's too if
-  that changed meanwhile. A file that can't be read as verdicts isn't replaced, and what's written
-  always reads back the same. A verdict or a note is called saved only after its save has succeeded.
-  `--status` never saves. Apart from your pager and editor, and the editor's draft, nothing else writes
-  a file. That a save goes to the file that you named, that the disk keeps it and that sessions take
-  turns is only tested.
+  the fraction above, counted from that operator's survivors, and is between 0 and 1. Its percentage is
+  that fraction to the nearest tenth. The table's Skipped and Left are only tested.
+- **Your answer.** The menu takes a verdict only if you typed the start of its name, or typed nothing
+  and last pressed an arrow. A verdict or a note is saved only for the mutant that was chosen and laid
+  out for you. From a pipe, nothing is saved after an unknown answer, and only blank lines are passed
+  over, though your editor may take lines from that pipe. That your keys, words and editor's text reach
+  the session as you gave them is only tested, and so is that Ctrl-C gives no verdict.
+- **Saving.**
+  - A save keeps every verdict, note and source that's in the file, lapsed or not. Only a note that
+    you edit or import changes.
+  - If the file is missing, a save keeps what the session holds. If it was replaced, the save goes on
+    from the new file, and doesn't bring back what that lacks.
+  - A review adds no verdict but the one that you gave, apart from tying old ones (below). It ignores a
+    second verdict on a mutant.
+  - An edited note gets your text, and keeps the file's too if that changed meanwhile.
+  - A file that can't be read as verdicts isn't replaced, and what's written reads back the same.
+  - You're told that something was saved, carried or imported only after its save has succeeded.
+  - `--status` never saves, so neither does a preview. Nothing but a save writes a file, apart from
+    your pager, your editor and its draft.
+  - That the disk keeps a save, and that sessions take turns, is only tested.
 - **The text that was judged.** A verdict counts toward the estimates and the next choice only for the
-  survivor with its file, place, change and SHA-256, and the verdicts file has a source for every tied
-  entry. A file is called changed just when it has survivors, and verdicts on other texts alone. This
-  takes it that no two texts have the same SHA-256. Which entries `--status` lists, which note is
-  shown, and printing the warning, are only tested.
-- **Files in the first format** are read with nothing left out. An old verdict or note is tied just
-  when a survivor has its file, place, change and lines, and has none yet. The others are kept as they
-  were. Every save does this. A review saves before it chooses its first mutant. That `--status`
-  counts old entries is only tested.
-- **Carrying.** A carry copies just what the rules above call for: all of it, and nothing else. It
-  marks just the verdicts that it copies, and changes or removes no verdict or note. A second carry on
-  the result copies nothing. Nothing is carried without `--carry`, a preview never saves, and `Carried`
-  is only said of the copies that a save has just stored. How a text is split into lines, that the file
-  keeps its texts in order, that a second run finds nothing more after reading the file again, the
-  printed lines and totals, and that a preview prints what a carry would, are only tested.
-- **Importing.** A survivor with no verdict gets the one that it has in FILE, and FILE's mark, and one
-  with no note gets FILE's. No verdict of yours changes, and no other mutant gets anything. Your note
-  stays at the start, ends up with each paragraph of FILE's, and is left alone if it had them all. A
-  second import on the result copies nothing. Nothing is imported without `--import`, or saved before
-  FILE has been read, a preview never saves, and `Imported` is only said of copies that a save has just
-  stored. How a note is split into paragraphs, that only the missing ones are added, that FILE is the
-  file that's read and isn't written, that its first-format entries count, that a second run finds
-  nothing more after reading the file again, the printed lines, totals and warnings, and that a preview
-  prints what an import would, are only tested.
+  survivor with the same file, place, change and whole source. That source is kept in the verdicts
+  file. A file is called changed just when it has survivors, and verdicts on other texts alone. This
+  takes it that no two texts have the same SHA-256. Which entries `--status` lists, and which note is
+  shown, is only tested.
+- **Files in the first format,** which kept no source, are read with nothing left out. An old verdict
+  or note is tied to a survivor just when that has the same file, place, change and lines, and has none
+  yet. The others are kept as they were. Every save does this, and a review saves before it chooses its
+  first mutant. That old entries count for `--status`, and in an import's FILE, is only tested.
+- **Carrying** happens only with `--carry`. It copies all that the rules above call for, and nothing
+  else. It marks just the verdicts that it copies, and changes or removes no verdict or note. A second
+  carry copies nothing. That the file keeps its texts in the order that they came is only tested.
+- **Importing** happens only with `--import`.
+  - A survivor with no verdict gets FILE's, with its `(carried)` mark if it has one. One with no note
+    gets FILE's. No verdict of yours changes, and no other mutant gets anything.
+  - If both files have a note, yours stays at the start, and ends up with each of FILE's paragraphs
+    somewhere in it. It's left alone if it had them all. FILE's note may not arrive in one piece, since
+    a paragraph that you have is left out of it.
+  - A second import copies nothing.
+  - That only the missing paragraphs are added is only tested, and so is splitting a note into
+    paragraphs, which goes wrong if its lines end in CR LF ([REVIEWS.md](REVIEWS.md)).
+  - It's only tested that FILE isn't written, that it's told apart from your own file, and that nothing
+    is written if it's missing or damaged.
+
+For all of these, the following are only tested:
+- That the files that are read and saved are the ones that you named.
+- How a source is split into lines and columns.
+- The printed lines, totals, warnings and exit codes, and that a preview prints what the real run would.
+- That a second carry or import still copies nothing when it's a new run, which reads the file again.
 
 ## What's checked at run time
 - Expected changes are compared in 128 bits. An overflow would stop the program, and not choose the
