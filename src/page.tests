@@ -113,3 +113,54 @@ test "marks allow for tabs and accents, and skip a row that has none of the repl
 
     """
 }
+
+table Piece | written: Str | shown: Str | units: Int {
+  letter    | "a"          | "a"        | 1
+  space     | " "          | " "        | 1
+  caret     | "^"          | "^"        | 1
+  tab       | "\t"         | "    "     | 1
+  accent    | "é"          | "é"        | 1
+  combining | "\u{301}"    | "\u{301}"  | 1
+  emoji     | "😀"         | "😀"       | 2
+  escape    | "\u{1b}"     | "\u{fffd}" | 1
+  direction | "\u{202e}"   | "\u{fffd}" | 1
+}
+
+fn written(pieces: [Piece]) -> Text { pieces.map(piece => copy piece.written).join("") }
+fn shown(pieces: [Piece]) -> Text { pieces.map(piece => copy piece.shown).join("") }
+
+// Returns the code on each `+` row, with brackets around what's marked below it.
+fn read_back(page: Str, width: Int) -> List<Text> {
+  (margin, rows) = (" ".repeat(width), page.lines())
+  var read = List<Text>()
+  for at, line in rows {
+    rest = line.strip_prefix("{margin} +") else continue
+    chars = rest.trim_prefix(" ").char_list().map(char => "{char}")
+    if rows.get(at + 1)?.strip_prefix("{margin}   ") is some(marks) {
+      from = marks.skip(0, " ")
+      expect from < marks.size and marks[from..] == "^".repeat(marks.size - from)
+      expect marks.size <= chars.size
+      marked = chars[from..marks.size].join("")
+      read.push("{chars[..from].join("")}[{marked}]{chars[marks.size..].join("")}")
+    } else {
+      read.push(chars.join(""))
+    }
+  }
+
+  read
+}
+
+test "any replacement can be told from the code around it" (
+  before: List<Piece>,
+  first_line: List<Piece>,
+  more_lines: List<List<Piece>>,
+  after: List<Piece>,
+) {
+  (line, column) = (each(1, 9, 100), before.sum(piece => piece.units) + 1)
+  code = Source("\n".repeat(line - 1) + "{written(before)}old{written(after)}\nnext\n")
+  lines = [first_line] + more_lines
+  change = replacing((line, column), (line, column + 3), lines.map(written).join("\n"))
+  marked = lines.map(pieces => if pieces.is_empty() { "" } else { "[{shown(pieces)}]" })
+  expect read_back(render(change, code, 1), "{line + 1}".size).join("\n")
+    == shown(before) + marked.join("\n") + shown(after)
+}
