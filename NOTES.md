@@ -86,6 +86,7 @@
 - A note can be written until its mutant has a verdict, and imported even after that. It's saved as
   the editor closes, without the blanks at its end, and an empty one is removed. If the save fails, the
   note is printed.
+- A `+` row that has none of the replacement gets no row of marks, so an empty replacement has none.
 - If the pager fails, the change is printed. If the editor fails, the review goes on.
 - The editor shares the program's input, so it may read answers that come from a pipe.
 - Control characters in a report or a note are shown as U+FFFD, and a tab as four spaces.

@@ -13,6 +13,15 @@ The first file is a JSON report as Stryker writes it (mutation-testing-report-sc
 [example/report.json](example/report.json). The second is created if it's missing. `--context 20`
 shows 20 lines on each side of a change, in place of 8.
 
+A row of `^` marks the replacement, which is one piece of code however it reads among its neighbors.
+This mutant is `(a || b) && c`:
+
+    1 - const ok = a && b && c;
+      + const ok = a || b && c;
+                   ^^^^^^
+
+The marks count one column for a code point and four for a tab, so wide characters can shift them.
+
 In the menu, use the arrows or type a first letter in either case, and press Enter. If other keys land
 on a verdict, it isn't saved, and you're asked again. `note` opens a note on the mutant in $VISUAL or
 $EDITOR, and `view again` goes back to $PAGER. Esc quits. **Every verdict is final, even a skip.** To
@@ -172,6 +181,7 @@ For all of these, the following are only tested:
 
 ## What's only tested
 - The page, the pager, the editor and `--status`'s list, and how control characters are shown.
+- That a page's marks are under the whole replacement and nothing else, over drawn changes.
 - That each choice in the menu can be picked, in either case, on a simulated terminal and a real one.
 - That every verdict is saved before the next question, and that a resumed session goes on as an
   unbroken one would.

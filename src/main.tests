@@ -88,11 +88,11 @@ test "a whole review" with scenarios {
   with_tool(() => {
     expect run_command("report verdicts -C 0", input: "e\n Killable \nskip\n") == CommandResult {
       stdout: "Reviewed 0 of 3 survivors.\n\n"
-        + "a.js:1:3 Math\n\n1 - a + b\n  + a - b\n\n{question}"
+        + "a.js:1:3 Math\n\n1 - a + b\n  + a - b\n      ^\n\n{question}"
         + "Saved as equivalent. Math is now at 66.7%. Reviewed 1 of 3 survivors.\n\n"
-        + "a.js:3:3 Logic\n\n3 - a + b\n  + a - b\n\n{question}"
+        + "a.js:3:3 Logic\n\n3 - a + b\n  + a - b\n      ^\n\n{question}"
         + "Saved as killable. Logic is now at 33.3%. Reviewed 2 of 3 survivors.\n\n"
-        + "a.js:2:3 Math\n\n2 - a + b\n  + a - b\n\n{question}"
+        + "a.js:2:3 Math\n\n2 - a + b\n  + a - b\n      ^\n\n{question}"
         + "Saved as skip. Math is now at 66.7%. Reviewed 3 of 3 survivors.\n\n"
         + "Operator  Equivalent  Killable  Skipped  Left  Estimate\n"
         + "Logic              0         1        0     0     33.3%\n"
@@ -118,9 +118,9 @@ test "a typo among piped answers stops the review" with scenarios {
     expect run_command("report verdicts -C 0", input: "k\n\nkilable\ne\n") == CommandResult {
       exit_code: 1,
       stdout: "Reviewed 0 of 3 survivors.\n\n"
-        + "a.js:1:3 Math\n\n1 - a + b\n  + a - b\n\n{question}"
+        + "a.js:1:3 Math\n\n1 - a + b\n  + a - b\n      ^\n\n{question}"
         + "Saved as killable. Math is now at 33.3%. Reviewed 1 of 3 survivors.\n\n"
-        + "a.js:3:3 Logic\n\n3 - a + b\n  + a - b\n\n{question}{question}",
+        + "a.js:3:3 Logic\n\n3 - a + b\n  + a - b\n      ^\n\n{question}{question}",
       stderr: "survivors: unknown answer: kilable\n",
     }
 
@@ -270,10 +270,12 @@ test "a verdict doesn't pass to another function that takes its line" with scena
     expect review.exit_code == 0 and review.stderr == changed("a.js")
     expect review.stdout
       == "Reviewed 0 of 2 survivors.\n\na.js:2:10 BooleanLiteral\n\n"
-        + "1   function isAdmin() \{\n2 -   return true;\n  +   return false;\n3   }\n\n{question}"
+        + "1   function isAdmin() \{\n2 -   return true;\n  +   return false;\n"
+        + "             ^^^^^\n3   }\n\n{question}"
         + "Saved as killable. BooleanLiteral is now at 33.3%. Reviewed 1 of 2 survivors.\n\n"
         + "a.js:5:10 BooleanLiteral\n\n"
-        + "4   function isCached() \{\n5 -   return true;\n  +   return false;\n6   }\n\n{question}\n"
+        + "4   function isCached() \{\n5 -   return true;\n  +   return false;\n"
+        + "             ^^^^^\n6   }\n\n{question}\n"
         + "{heading}BooleanLiteral           0         1        0     1     33.3%\n"
         + "Reviewed 1 of 2 survivors.\n"
 
@@ -472,7 +474,8 @@ test "a carry passes over a skip, a judged survivor and code near an edit" with 
     expect run_command("report verdicts -C 0", input: "k\nq\n").stdout.starts_with(
       "Reviewed 2 of 6 survivors.\n\nsrc/cart.js:6:12 ArithmeticOperator\n\n"
         + "6 -     sum += items[i].price * items[i].count;\n"
-        + "  +     sum += items[i].price / items[i].count;\n\n"
+        + "  +     sum += items[i].price / items[i].count;\n"
+        + "               ^^^^^^^^^^^^^^^^^^^^^^^^^^^^^^^\n\n"
         + "Note:\n  | Is count ever above 1?\n\n{question}"
         + "Saved as killable. ArithmeticOperator is now at 33.3%. Reviewed 3 of 6 survivors.\n\n"
         + "src/cart.js:15:10 EqualityOperator\n"
@@ -1062,7 +1065,7 @@ test "on a terminal, the change is in the pager and the verdict comes from a men
     verdict = each(Verdict.all)
     Exec.register("sh", pager())
     session = start_on_terminal()
-    expect Exec.stdin_of(0) == "a.js:1:3 Math\n\n1 - a + b\n  + a - b\n\n"
+    expect Exec.stdin_of(0) == "a.js:1:3 Math\n\n1 - a + b\n  + a - b\n      ^\n\n"
     press(session, "{verdict.name}\r", "Saved as {verdict.name}.")
     expect saved().verdicts.values() == [verdict]
   })

@@ -16,8 +16,14 @@ pub fn render(mutant: Mutant, code: Source, context: Size) -> Text {
   }
 
   original = code.excerpt(mutant.location) else panic("a survivor is inside its source")
-  mutated = original.before + mutant.replacement + original.after
-  for line in mutated.split('\n') { page.add(row("", width, "+", line)) }
+  parts = mutant.replacement.split('\n').list()
+  for at, part in parts {
+    before: Str = if at == 0 { original.before } else { "" }
+    after: Str = if at == parts.size - 1 { original.after } else { "" }
+    page.add(row("", width, "+", "{before}{part}{after}"))
+    if not part.is_empty() { page.add(row("", width, " ", underline(before, part))) }
+  }
+
   for number in last + 1..=shown_end {
     page.add(row("{number}", width, " ", code.lines[number - 1]))
   }
@@ -28,6 +34,11 @@ pub fn render(mutant: Mutant, code: Source, context: Size) -> Text {
 fn row(number: Str, width: Int, mark: Str, line: Str) -> Text {
   text = "{number.pad_start(width)} {mark} {printable(line)}"
   "{if line.is_empty() { text.trim_end() } else { text }}\n"
+}
+
+// Spliced into its line, a replacement can read as other code, so this marks where it lies.
+fn underline(before: Str, part: Str) -> Text {
+  " ".repeat(printable(before).char_count()) + "^".repeat(printable(part).char_count())
 }
 
 // Indents a note, to go below its mutant.

@@ -9,6 +9,7 @@ test "a change is shown among its neighbors" {
      8
      9 - a + b
        + a - b
+           ^
     10       after
 
     """
@@ -17,7 +18,7 @@ test "a change is shown among its neighbors" {
 test "the context stops at the ends of the file" {
   code = Source(each("a + b", "a + b\n"))
   expect render(mutant(1, "Math"), code, each(0, 1, 1 << 56))
-    == "a.js:1:3 Math\n\n1 - a + b\n  + a - b\n"
+    == "a.js:1:3 Math\n\n1 - a + b\n  + a - b\n      ^\n"
 }
 
 test "a change can remove and add several lines" {
@@ -34,7 +35,9 @@ test "a change can remove and add several lines" {
       2 -   1
       3 - ];
         + x = [
+              ^
         + ];
+          ^
 
       """
 }
