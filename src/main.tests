@@ -855,6 +855,44 @@ test "a note that's imported while mine is in the editor is kept too" with scena
   })
 }
 
+// Writes a report with a survivor for each of the notes, and a verdicts file that has them.
+fn write_notes(file: Str, notes: [Str]) {
+  code = Source("a + b\n".repeat(notes.size))
+  var ledger = Ledger()
+  for at, note in notes {
+    ledger.revise_note(Mutant { ..mutant(at + 1, "Math"), source: code.digest }, code, "", note)
+  }
+
+  write_file(file, ledger.encode())
+  write_file(
+    "report",
+    report_of(List.filled_by(notes.size, at => entry(at + 1, "Math")), notes.size),
+  )
+}
+
+fn notes_in(file: Str) -> List<Text> { Ledger.decode(read_file(file) else "").notes.values() }
+
+test "an imported note arrives whole, unless I have it with other line ends" with scenarios {
+  mine = "With count = 1:\n\nSame result."
+  theirs = "With count = 0:\n\nSame result.\n\nWith count = 2:\n\nDiffers."
+  (three, longer) = ("one\r\n\r\ntwo\r\n\r\nthree", "Seen before.\n\nTry 0.\n\nTry -1 too.")
+  with_tool(() => {
+    write_notes("verdicts", [mine, three, "first\nsecond", "Try 0."])
+    write_notes("other", [theirs, "one\r\n\r\ntwo", "first\r\nsecond", longer])
+    expect run_command("report verdicts --import other").stdout.starts_with(
+      "note        a.js:1:3 Math\nnote        a.js:4:3 Math\nImported 0 verdicts and 2 notes.\n"
+    )
+    expect notes_in("verdicts") == ["{mine}\n\n{theirs}", three, "first\nsecond", longer]
+
+    expect run_command("report other --import verdicts").stdout.starts_with(
+      "note        a.js:1:3 Math\nnote        a.js:2:3 Math\nImported 0 verdicts and 2 notes.\n"
+    )
+    expect notes_in("other") == ["{mine}\n\n{theirs}", three, "first\r\nsecond", longer]
+    expect run_command("report verdicts --import other").stdout
+      .starts_with("Imported 0 verdicts and 0 notes.\n")
+  })
+}
+
 test "an import that's refused writes nothing" with scenarios {
   with_tool(() => {
     write_reports()
