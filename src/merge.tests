@@ -87,11 +87,17 @@ test merged {
   "not\nequivalent", "equivalent"         => "not\nequivalent\n\nequivalent"
 }
 
-table Piece | written: Str {
-  a         | "a"
-  b         | "b"
-  line_feed | "\n"
-  gap       | "\n\n"
+table Piece  | written: Str {
+  a          | "a"
+  b          | "b"
+  line_feed  | "\n"
+  gap        | "\n\n"
+  whole_a    | "\n\na\n\n"
+  whole_b    | "\r\n\r\nb\r\n\r\n"
+  cr_lf      | "\r\n"
+  cr         | "\r"
+  space      | " "
+  order_mark | "\u{feff}"
 }
 
 fn note_of(pieces: [Piece]) -> Text { pieces.map(piece => copy piece.written).join("") }
@@ -119,4 +125,65 @@ test "notes stop growing once two files have been imported into each other" (
   (here, there) = (merged(mine, theirs), merged(theirs, mine))
   expect merged(here, there) == here
   expect merged(here, merged(theirs, here)) == here
+}
+
+// What lies between a note's empty lines, with LF for each line end. The last line needs none.
+fn model_paragraphs(note: Str) -> List<Text> {
+  parts =
+    "{note}\n".replace("\r\n", "\n").split_text("\n\n").map(part => copy part.trim_chars("\n"))
+  parts.filter(part => not part.is_empty())
+}
+
+// The other note's paragraphs are in this one, together and in order.
+fn reads_as_written(note: Str, other: Str) -> Bool {
+  framed = model_paragraphs(other).map(paragraph => "<{paragraph}>").join("")
+  model_paragraphs(note).map(paragraph => "<{paragraph}>").join("").contains(framed)
+}
+
+fn model_merged(mine: Str, theirs: Str) -> Text {
+  if mine.is_empty() { return theirs }
+  if model_paragraphs(theirs).all(paragraph => model_paragraphs(mine).has(paragraph)) {
+    return mine
+  }
+
+  if reads_as_written(theirs, mine) { theirs } else { "{mine}\n\n{theirs}" }
+}
+
+test "every pair of short notes is merged as the model says" {
+  // Each has up to three paragraphs, and one paragraph is made of the other two.
+  choices: List<Text?> = [none, "a", "b", "a\nb"]
+  var notes = Set<Text>()
+  for first in choices {
+    for second in choices {
+      for third in choices {
+        note = [first, second, third].filter_map(paragraph => paragraph).join("\n\n")
+        notes.extend([note, note.replace("\n", "\r\n")])
+      }
+    }
+  }
+
+  for mine in notes {
+    for theirs in notes { expect merged(mine, theirs) == model_merged(mine, theirs) }
+  }
+}
+
+type File = Int where 0 <= it < 3
+
+test "however three files are imported into each other, no note is garbled, and they stop growing" (
+  drafts: [List<Piece>; 3],
+  imports: List<(File, File)>,
+) {
+  var notes = drafts.map(note_of), changes = [0; 3]
+  paragraphs_in_all = Set.of(notes.flat_map(model_paragraphs)).size
+  for (to, from) in imports + imports + imports {
+    (mine, theirs) = (copy notes[to], copy notes[from])
+    notes[to] = merged(mine, theirs)
+    expect notes[to] == model_merged(mine, theirs)
+    if notes[to] == mine { continue }
+    expect reads_as_written(notes[to], mine) and reads_as_written(notes[to], theirs)
+
+    // Once there's a note, it changes only to gain a paragraph.
+    if not mine.is_empty() { changes[to] += 1 }
+    expect changes[to] <= paragraphs_in_all
+  }
 }
