@@ -1,13 +1,7 @@
 # Notes
 
 ## Open questions
-- An import is meant to give each survivor the verdict that it has in FILE, but if I have a different
-  one, that would break rule 1. Today mine stands, even if it's a skip or was carried, and standard
-  error names the survivor and both verdicts. The rest is imported, its note too, with exit code 0.
-  Should FILE's verdict ever win?
-- Likewise, replacing my note with a different one from FILE would break rule 7. Today both are kept:
-  the paragraphs of FILE's note that mine lacks are added at its end, and that counts as one note.
-  Should FILE's replace mine, or stay behind?
+None.
 
 ## Rules that must always hold
 1. No mutant gets two verdicts, and a verdict that I gave is never changed or dropped.
@@ -27,6 +21,9 @@
 12. An import gives a verdict or a note only to the mutant that has it in FILE, and only reads FILE.
 13. A second import of the same file, straight after the first, imports nothing.
 14. An import is saved whole or not at all, and before I'm told of it. A preview writes nothing.
+15. When an import changes my note, the paragraphs of mine and of FILE's are each in it, together and
+    in order.
+16. Notes stop growing when files are imported into each other repeatedly.
 
 ## Other rules
 - A mutant's expected change is how far its verdict would move its operator's estimate, up or down,
@@ -61,8 +58,10 @@
 - If `--import` is given twice, only the last counts.
 - A text enters my file with the first verdict or note that's imported for it, so a later carry takes
   it for the latest, wherever it stood in FILE.
-- A verdict that I already have keeps its own mark, or its lack of one, whatever FILE's has.
-- A note's paragraphs are what lies between its empty lines. An empty note in FILE isn't imported.
+- A verdict that I already have stands in an import, even if it's a skip or was carried, and the exit
+  code is 0. It keeps its own mark, or its lack of one, whatever FILE's has.
+- A note's paragraphs are what lies between its empty lines, and a line of blanks isn't empty. A CR at
+  a note's very end counts as a line end. An empty note in FILE isn't imported.
 - A file isn't called changed for lapsed notes or untied verdicts alone. An untied verdict that applies
   counts as one on this text, even for `--status`.
 - A report is refused if a survivor has no replacement, or its location isn't in its source. Columns

@@ -108,7 +108,10 @@ into your verdicts file, and asks nothing. That includes skips, and lapsed entri
   was copied, and a copied verdict is marked `(carried)` just if it is in FILE.
 - **If FILE has a different verdict, yours stands,** and standard error says so. To take FILE's, delete
   your entry and import again.
-- **If FILE has a different note, both are kept.** The paragraphs that yours lacks are added below it.
+- **If FILE has a different note, both are kept.** They're compared by paragraphs, taking CR LF as LF:
+  1. If yours has every paragraph of FILE's, it's left alone. Their order doesn't count.
+  2. Otherwise, if FILE's has all of your paragraphs, together and in order, yours becomes FILE's.
+  3. Otherwise the whole of FILE's is added below yours, after an empty line.
 
 FILE is only read, and has to exist. Your file is created if it's missing. An import may run during a
 review, but `--import` can't be given with `--carry`.
@@ -158,12 +161,8 @@ Each point ends with where its proof stops. The gaps that several share are list
 - **Importing** happens only with `--import`.
   - A survivor with no verdict gets FILE's, with its `(carried)` mark if it has one. One with no note
     gets FILE's. No verdict of yours changes, and no other mutant gets anything.
-  - If both files have a note, yours stays at the start, and ends up with each of FILE's paragraphs
-    somewhere in it. It's left alone if it had them all. FILE's note may not arrive in one piece, since
-    a paragraph that you have is left out of it.
+  - If both files have a note, yours ends up just as the three rules above say.
   - A second import copies nothing.
-  - That only the missing paragraphs are added is only tested, and so is splitting a note into
-    paragraphs, which goes wrong if its lines end in CR LF ([REVIEWS.md](REVIEWS.md)).
   - It's only tested that FILE isn't written, that it's told apart from your own file, and that nothing
     is written if it's missing or damaged.
 

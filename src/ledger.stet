@@ -86,7 +86,7 @@ fn keep_source(edit sources: Map<Text, Text>, code: Source) {
 }
 
 // What a survivor gets from `origin`. That's a lapsed mutant in a carry, and in an import it's the
-// same mutant, in the other file.
+// same mutant, in the other file. `note` is the whole note that the survivor ends up with.
 pub data Transfer { origin: Mutant, survivor: Mutant, verdict: Verdict?, note: Text? }
 
 // `code` is the source that the survivor was read from.
@@ -118,7 +118,7 @@ pub fn Ledger.receive(edit self, transfer: Transfer, code: Source) {
   if transfer.note is some(note) and not @notes.has(survivor) { @notes[survivor] = note }
 }
 
-// Takes in what an import brings, with its note below any that's here. `code` is the source that
+// Takes in what an import brings, whose note replaces any that's here. `code` is the source that
 // the survivor was read from.
 pub fn Ledger.adopt(edit self, transfer: Transfer, code: Source, is_carried: Bool) {
   require transfer.survivor.source == code.digest
@@ -139,7 +139,7 @@ pub fn Ledger.adopt(edit self, transfer: Transfer, code: Source, is_carried: Boo
     if is_carried { @carried.add(survivor) }
   }
 
-  if transfer.note is some(added) { @notes[survivor] = appended(@note(survivor), added) }
+  if transfer.note is some(note) { @notes[survivor] = note }
 }
 
 pub spec fn has_adopted(transfer: Transfer, is_carried: Bool, was: Ledger, now: Ledger) -> Bool {
@@ -147,21 +147,13 @@ pub spec fn has_adopted(transfer: Transfer, is_carried: Bool, was: Ledger, now: 
   is_copied = verdict is not none and not was.verdicts.has(survivor)
   now.verdicts.get(survivor) == (was.verdicts.get(survivor) else verdict)
     and now.carried.has(survivor) == (was.carried.has(survivor) or (is_copied and is_carried))
-    and if note is some(added) {
-      now.notes.get(survivor) == appended(was.note(survivor), added)
-    } else {
-      now.notes.get(survivor) == was.notes.get(survivor)
-    }
+    and now.notes.get(survivor) == (note else was.notes.get(survivor))
 }
 
 pub spec fn is_untouched(mutant: Mutant, was: Ledger, now: Ledger) -> Bool {
   now.verdicts.get(mutant) == was.verdicts.get(mutant)
     and now.notes.get(mutant) == was.notes.get(mutant)
     and now.carried.has(mutant) == was.carried.has(mutant)
-}
-
-pub fn appended(note: Str, added: Str) -> Text {
-  if note.is_empty() { added } else { "{note}\n\n{added}" }
 }
 
 pub fn Ledger.note(self, mutant: Mutant) -> Str { @notes.get(mutant) else "" }

@@ -2,13 +2,10 @@
 part proofs/merge
 
 import ./ledger {
-  Ledger, Transfer, Verdict, appended, has_adopted, is_untouched, keeps_order, keeps_sources,
-  keeps_verdicts,
+  Ledger, Transfer, Verdict, has_adopted, is_untouched, keeps_order, keeps_sources, keeps_verdicts,
 }
+import ./paragraphs { covers, quotes }
 import ./report { Mutant, Report }
-
-// What lies between two paragraphs of a note.
-const gap = "\n\n"
 
 // Returns what was copied, in the order of the survivors. Both ledgers are tied to the report.
 pub fn apply(edit mine: Ledger, theirs: Ledger, report: Report) -> List<Transfer> {
@@ -39,47 +36,20 @@ pub fn apply(edit mine: Ledger, theirs: Ledger, report: Report) -> List<Transfer
 // differs.
 fn transfer(mine: Ledger, theirs: Ledger, survivor: Mutant) -> Transfer? {
   verdict: Verdict? = if mine.verdicts.has(survivor) { none } else { theirs.verdicts.get(survivor) }
-  note = lacking(mine.note(survivor), theirs.note(survivor))
+  note = merged_note(mine.note(survivor), theirs.note(survivor))
   if verdict is none and note is none { return none }
 
   Transfer { origin: survivor, survivor, verdict, note }
 }
 
-// Returns what their note adds to mine, if anything. It goes by paragraphs, so that notes don't
-// keep growing when two files are imported into each other.
-fn lacking(mine: Str, theirs: Str) -> Text? {
-  claim (result is none) == has_all_of(mine, theirs)
-  claim if result is some(added) {
-    if mine.is_empty() {
-      added == theirs
-    } else {
-      has_all_of(mine.bytes + gap + added.bytes, theirs)
-    }
-  }
+// Returns what my note becomes, or none if it's left alone. Theirs is never cut up, since a
+// paragraph can mean something else without those around it.
+fn merged_note(mine: Str, theirs: Str) -> Text? {
+  claim is_merge(mine, theirs, result else mine) and result != mine
 
-  if theirs.is_empty() or theirs == mine { return none }
+  if theirs.is_empty() { return none }
   if mine.is_empty() { return theirs }
+  if paragraphs.has_all(mine, theirs) { return none }
 
-  added = paragraphs(theirs).filter(paragraph => not has_paragraph(mine, paragraph))
-  if added.is_empty() { return none }
-
-  joined = added.join(gap)
-  prove every paragraph in paragraphs(theirs) {
-    holds(mine.bytes + gap + joined.bytes, paragraph)
-  } by {
-    joining_holds_each(added, paragraph)
-    either_holds(mine, joined, paragraph)
-  }
-
-  joined
-}
-
-fn paragraphs(note: Str) -> List<Text> {
-  note.split_text(gap).map(part => copy part.trim_chars("\n")).filter(part => not part.is_empty())
-}
-
-fn has_paragraph(note: Str, paragraph: Str) -> Bool {
-  claim result == holds(note, paragraph)
-
-  "{gap}{note}{gap}".contains("{gap}{paragraph}{gap}")
+  if paragraphs.has_in_order(theirs, mine) { theirs } else { "{mine}\n\n{theirs}" }
 }

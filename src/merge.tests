@@ -82,7 +82,12 @@ test merged {
   "mine", "theirs"                        => "mine\n\ntheirs"
   "mine", "mine\n\nmore"                  => "mine\n\nmore"
   "mine\n\nmore", "more"                  => "mine\n\nmore"
-  "both\n\nmine", "first\n\nboth\n\nlast" => "both\n\nmine\n\nfirst\n\nlast"
+  "both\n\nmine", "first\n\nboth\n\nlast" => "both\n\nmine\n\nfirst\n\nboth\n\nlast"
+  "a\n\nb", "b\n\na"                      => "a\n\nb"
+  "a\n\nb", "a\n\nc\n\nb"                 => "a\n\nb\n\na\n\nc\n\nb"
+  "a\n\nb", "c\r\n\r\na\r\n\r\n\r\nb"     => "c\r\n\r\na\r\n\r\n\r\nb"
+  "a\r", "a"                              => "a\r"
+  "b\n\n\u{feff}a", "\u{feff}a"           => "b\n\n\u{feff}a"
   "Try b = 10", "Try b = 1"               => "Try b = 10\n\nTry b = 1"
   "not\nequivalent", "equivalent"         => "not\nequivalent\n\nequivalent"
 }
@@ -110,10 +115,9 @@ test "neither note's text is lost, and a second import adds none" (
   var mine = holding(none, my_note)
   _ = apply(edit mine, theirs, sample_report())
   note = mine.note(mutant(1, "Math"))
-  expect note.starts_with(my_note)
-  expect note_of(their_pieces)
-    .split('\n')
-    .all(line => line.is_empty() or note.split('\n').has(line))
+  expect note.starts_with(my_note) or note == note_of(their_pieces)
+  expect reads_as_written(note, my_note)
+  expect model_paragraphs(note_of(their_pieces)).all(part => model_paragraphs(note).has(part))
   expect apply(edit mine, theirs, sample_report()).is_empty()
 }
 
