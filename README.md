@@ -161,7 +161,10 @@ Each point ends with where its proof stops. The gaps that several share are list
 - **Importing** happens only with `--import`.
   - A survivor with no verdict gets FILE's, with its `(carried)` mark if it has one. One with no note
     gets FILE's. No verdict of yours changes, and no other mutant gets anything.
-  - If both files have a note, yours ends up just as the three rules above say.
+  - If both files have a note, yours ends up just as the three rules above say. If it changes, the
+    paragraphs of yours and of FILE's are each in it, together and in order.
+  - Your note changes only to gain a paragraph of FILE's, and loses none. So notes stop growing when
+    files are imported into each other.
   - A second import copies nothing.
   - It's only tested that FILE isn't written, that it's told apart from your own file, and that nothing
     is written if it's missing or damaged.
@@ -195,8 +198,8 @@ For all of these, the following are only tested:
   carry.
 - The time to carry 100,000 verdicts, which is a second or two, and the time and the memory to carry
   16,000 on one line.
-- That imports do what a model does, over drawn pairs of files, and that notes stop growing when two
-  files are imported into each other.
+- That imports do what a model does, over drawn pairs of files, and over drawn notes that go back and
+  forth among three.
 - That an import is saved whole or not at all, whatever fails, and takes turns with a review, a carry
   or another import.
 - The time to import from a file of 100,000 verdicts, which is a second or two, and the time and the

@@ -46,7 +46,11 @@ fn transfer(mine: Ledger, theirs: Ledger, survivor: Mutant) -> Transfer? {
 // paragraph can mean something else without those around it.
 fn merged_note(mine: Str, theirs: Str) -> Text? {
   claim is_merge(mine, theirs, result else mine) and result != mine
+  claim garbles_neither(mine, theirs, result else mine)
+    and only_gains(mine, theirs, result else mine)
 
+  proof paragraphs.joining_keeps_both(mine, theirs)
+  proof paragraphs.empty_has_none()
   if theirs.is_empty() { return none }
   if mine.is_empty() { return theirs }
   if paragraphs.has_all(mine, theirs) { return none }

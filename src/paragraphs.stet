@@ -3,8 +3,15 @@
 // Each paragraph is given as its lines, without their ends.
 pub spec fn of(note: [u8]) -> List<List<List<u8>>> {
   opaque
-  lines = note.parts('\n').map(line => line.strip_suffix("\r") else line)
-  lines.split_where(line => line.is_empty()).filter(paragraph => not paragraph.is_empty())
+  between_empty(lines_of(note)).filter(paragraph => paragraph.size > 0)
+}
+
+spec fn lines_of(note: [u8]) -> List<List<u8>> {
+  note.parts('\n').map(line => line.strip_suffix("\r") else line)
+}
+
+spec fn between_empty(lines: [List<u8>]) -> List<List<List<u8>>> {
+  lines.split_where(line => line.size == 0)
 }
 
 // Each of the other's paragraphs is somewhere in the note.
@@ -14,7 +21,7 @@ pub spec fn covers(note: [u8], other: [u8]) -> Bool {
 
 // All of the other's paragraphs are in the note, together and in order.
 pub spec fn quotes(note: [u8], other: [u8]) -> Bool {
-  any at in 0..=of(note).size { of(note)[at..].starts_with(of(other)) }
+  any at in 0..=of(note).size { of(other).is_prefix_of(of(note)[at..]) }
 }
 
 pub fn has_all(note: Str, other: Str) -> Bool {
@@ -37,12 +44,55 @@ pub fn has_in_order(note: Str, other: Str) -> Bool {
 
 // A CR at the note's very end goes too, or its last paragraph would change when another is added
 // below it. `Str.lines` would do likewise to a first paragraph that has a byte-order mark.
-fn split(note: Str) -> List<List<Text>> {
+fn split(note: [u8]) -> List<List<List<u8>>> {
   claim result == of(note)
 
-  lines = note.split('\n').map(line => copy line.trim_suffix("\r"))
-  lines
-    .split_where(line => line.is_empty())
-    .map(paragraph => copy paragraph)
-    .filter(paragraph => not paragraph.is_empty())
+  lines = note.split('\n').map(line => copy (line.strip_suffix("\r") else line))
+  prove lines == lines_of(note)
+  parts = lines.split_where(line => line.size == 0)
+  prove parts == between_empty(lines)
+  copies = parts.map(part => copy part)
+  prove copies == parts
+  copies.filter(part => not part.is_empty())
 }
+
+// An empty line between two notes leaves the paragraphs of each as they were.
+pub proof fn joining_keeps_both(above: [u8], below: [u8]) {
+  spec joined = above + "\n\n".bytes + below
+  claim of(joined) == of(above) + of(below)
+  claim quotes(joined, above) and quotes(joined, below)
+
+  parts_join([], '\n', below)
+  parts_join(above, '\n', ['\n'] + below)
+  prove joined == above + ['\n'] + (['\n'] + below)
+  prove joined.parts('\n') == above.parts('\n') + [[]] + below.parts('\n')
+  prove lines_of(joined) == lines_of(above) + [[]] + lines_of(below)
+  splits_at_empty(lines_of(above), lines_of(below))
+  filter_join(
+    between_empty(lines_of(above)),
+    between_empty(lines_of(below)),
+    paragraph => paragraph.size > 0,
+  )
+
+  prove of(joined) == of(above) + of(below)
+  prove of(above).is_prefix_of(of(joined)[0..])
+  prove of(below).is_prefix_of(of(joined)[of(above).size..])
+}
+
+proof fn splits_at_empty(above: [List<u8>], below: [List<u8>]) {
+  claim between_empty(above + [[]] + below) == between_empty(above) + between_empty(below)
+
+  joined = above + [[]] + below
+  if above.find_where(line => line.size == 0) is some(end) {
+    find_at(joined, line => line.size == 0, end)
+    prove joined[end + 1..] == above[end + 1..] + [[]] + below
+    prove joined[..end] == above[..end]
+    splits_at_empty(above[end + 1..], below)
+  } else {
+    find_at(joined, line => line.size == 0, above.size)
+    prove joined[above.size + 1..] == below
+    prove joined[..above.size] == above
+  }
+}
+
+pub proof fn empty_has_none() { claim of([]).size == 0 }

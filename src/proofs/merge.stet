@@ -43,7 +43,10 @@ spec fn has_verdict_from(theirs: Ledger, survivor: Mutant, was: Ledger, now: Led
 }
 
 spec fn has_note_from(theirs: Ledger, survivor: Mutant, was: Ledger, now: Ledger) -> Bool {
-  is_merge(was.note(survivor), theirs.note(survivor), now.note(survivor))
+  (mine, other, note) = (was.note(survivor), theirs.note(survivor), now.note(survivor))
+  is_merge(mine, other, note)
+    and garbles_neither(mine, other, note)
+    and only_gains(mine, other, note)
 }
 
 // The three rules in README.md, after the case of a single note.
@@ -57,6 +60,20 @@ spec fn is_merge(mine: [u8], theirs: [u8], note: [u8]) -> Bool {
   } else {
     note == mine + "\n\n".bytes + theirs
   }
+}
+
+spec fn garbles_neither(mine: [u8], theirs: [u8], note: [u8]) -> Bool {
+  covers(note, theirs) and (note == mine or (quotes(note, mine) and quotes(note, theirs)))
+}
+
+// A note changes only to gain a paragraph, and none is lost or made up. So however often files are
+// imported into each other, their notes stop growing.
+spec fn only_gains(mine: [u8], theirs: [u8], note: [u8]) -> Bool {
+  (note == mine or mine.is_empty() or not covers(mine, note))
+    and covers(note, mine)
+    and every each in paragraphs.of(note) {
+      paragraphs.of(mine).has(each) or paragraphs.of(theirs).has(each)
+    }
 }
 
 spec fn tells_of_change(transfer: Transfer, was: Ledger, now: Ledger) -> Bool {
