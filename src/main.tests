@@ -1484,6 +1484,48 @@ test "whatever fails in two sessions, a note that was called saved is kept" with
   })
 }
 
+fn lost_verdict(title: Str, verdict: Verdict) -> Text {
+  "survivors: {title} was saved as {verdict.name}, but the verdicts file no longer says so\n"
+}
+
+fn lost_note(title: Str, lines: [Str]) -> Text {
+  "survivors: {title} was saved with this note, but the verdicts file no longer has all of it:\n"
+    + lines.map(line => "  | {line}\n").join("")
+}
+
+// Gives an answer for each line, and lets the session deal with them.
+fn answer(session: HostProcess, lines: Str) {
+  session.type_text(lines)
+  _ = session.wait_for_exit(1s)
+}
+
+test "verdicts that went with a replaced file are named, and aren't restored" with scenarios {
+  with_tool(() => {
+    session = start_command("report verdicts")
+    answer(session, "k\ne\n")
+    write_file("verdicts", Ledger().encode())
+    answer(session, "s\nq\n")
+    expect session.exit_code() == 0 and saved().verdicts.values() == [:skip]
+    expect session.stderr()
+      == lost_verdict("a.js:1:3 Math", :killable) + lost_verdict("a.js:3:3 Logic", :equivalent)
+  })
+}
+
+test "a verdict and a note that went with a removed file are named" with scenarios {
+  with_tool(() => {
+    Exec.register("sh", editor())
+    session = start_note("Is b ever 0?\n\nAsk Ann.\n")
+    expect becomes_true(2m, () => session.stdout().contains("Saved the note."))
+    answer(session, "k\n")
+    remove_verdicts()
+    answer(session, "q\n")
+    expect session.exit_code() == 0 and read_file("verdicts") is none
+    expect session.stderr()
+      == lost_verdict("a.js:1:3 Math", :killable)
+        + lost_note("a.js:1:3 Math", ["Is b ever 0?", "", "Ask Ann."])
+  })
+}
+
 // The mutants are on the first two lines, and only the last edit touches one of those.
 table Edit  | text: Str {
   unedited  | "a + b\na + b\nc\n"
