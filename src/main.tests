@@ -1526,6 +1526,112 @@ test "a verdict and a note that went with a removed file are named" with scenari
   })
 }
 
+// Each word is a paragraph.
+table Draft | text: Str {
+  empty     | ""
+  one       | "one"
+  longer    | "lone"
+  two       | "two"
+  both      | "one\n\ntwo"
+  swapped   | "two\r\n\r\none"
+}
+
+// What the reviewer does, or what happens to the verdicts file behind the review's back.
+type Event = judge(Verdict) | write(Draft) | remove | replace([(Verdict?, Draft); 3])
+
+table Ending    | is_damaged: Bool | typed: Str     | exit_code: Int {
+  quit          | false            | "q\n"          | 0
+  no_more_input | false            | ""             | 0
+  none_left     | false            | "s\ns\ns\ns\n" | 0
+  typo          | false            | "kilable\n"    | 1
+  damaged       | true             | "q\n"          | 1
+  failed_save   | true             | "k\n"          | 1
+}
+
+fn survivors() -> List<Mutant> { [mutant(1, "Math"), mutant(2, "Math"), mutant(3, "Logic")] }
+
+// The mutant of the last page in this output.
+fn last_shown(output: Str) -> Mutant {
+  title = output.lines().last_where(line => line.starts_with("a.js:"))
+  survivors().first_where(each => title == each.title()) else panic("a page was shown")
+}
+
+// The verdicts that this output calls saved, without repeats.
+fn called_saved(output: Str) -> Set<(Mutant, Verdict)> {
+  var told = Set<(Mutant, Verdict)>()
+  parts = output.split_text("Saved as ")
+  for at in 1..parts.size {
+    verdict = Verdict.from_name(parts[at].cut('.').0) else panic("a verdict is named")
+    told.add((last_shown(parts[at - 1]), verdict))
+  }
+
+  told
+}
+
+test "however a review ends, it names just the saved work that the file lacks" (
+  events: [Event; 6],
+  ending: Ending,
+) with scenarios {
+  with_tool(() => {
+    Exec.register("sh", editor())
+    session = start_command("EDITOR=editor report verdicts")
+    var notes = Map<Mutant, Text>()
+    answer(session, "")
+    for event in events {
+      if session.exit_code() is not none { break }
+      match event {
+        :judge(verdict) => answer(session, "{verdict.name}\n")
+        :write(draft) => {
+          answer(session, "n\n")
+          write_file(drafts().first() else panic("no draft"), draft.text)
+          _ = session.wait_for_exit(2m)
+          noted = last_shown(session.stdout())
+          if session.stdout().ends_with("Saved the note.\n{question}") {
+            notes[noted] = saved().note(noted)
+          }
+        }
+        :remove => remove_verdicts()
+        :replace(entries) => {
+          var ledger = Ledger()
+          for at, (verdict, draft) in entries {
+            if verdict is some(given) { ledger.judge(survivors()[at], code(), given) }
+            ledger.revise_note(survivors()[at], code(), "", draft.text)
+          }
+
+          write_file("verdicts", ledger.encode())
+        }
+      }
+    }
+
+    last = if session.exit_code() is none { ending } else { :none_left }
+    if last.is_damaged { write_file("verdicts", "") }
+    if session.exit_code() is none {
+      session.type_text(last.typed)
+      session.close_input()
+    }
+
+    expect session.wait_for_exit(1m) == last.exit_code
+    left = if last.is_damaged { Ledger() } else { saved() }
+    var expected = ""
+    for survivor in survivors() {
+      for (judged, verdict) in called_saved(session.stdout()) {
+        if judged == survivor and left.verdicts.get(judged) != verdict {
+          expected.add(lost_verdict(judged.title(), verdict))
+        }
+      }
+
+      note = notes.get(survivor) else continue
+      if not note.words().all(word => left.note(survivor).words().has(word)) {
+        expected.add(lost_note(survivor.title(), note.lines()))
+      }
+    }
+
+    // Only an error's own line may follow.
+    expect session.stderr().starts_with(expected)
+    expect session.stderr()[expected.size..].lines().size == if last.exit_code == 0 { 0 } else { 1 }
+  })
+}
+
 // The mutants are on the first two lines, and only the last edit touches one of those.
 table Edit  | text: Str {
   unedited  | "a + b\na + b\nc\n"
