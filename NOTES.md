@@ -24,6 +24,7 @@ None.
 15. When an import changes my note, the paragraphs of mine and of FILE's are each in it, together and
     in order.
 16. Notes stop growing when files are imported into each other repeatedly.
+17. If a verdict that a review called saved is gone when it ends, I'm told.
 
 ## Other rules
 - A mutant's expected change is how far its verdict would move its operator's estimate, up or down,
@@ -72,6 +73,12 @@ None.
   refused and left alone. A source stays in the file after its last entry is deleted.
 - If the verdicts file is removed during a session, the session's next save makes it again, with all
   that it held at that session's last save.
+- Lost work is named even if the review ends with an error, before that error, but not if a signal or
+  a closed output stops the program. If the verdicts file can't be read by then, all that the review
+  saved is named, and the exit code is 1.
+- A lost verdict is named once, even if I've given its mutant another since. A mutant's lost verdicts
+  come in the order that I gave them, and then its note. That's the whole note as it was saved, with
+  any other version that was kept beside mine.
 - The menu takes a verdict only if what's typed is the start of its name, in either case, or if
   nothing is typed and the last key before Enter was Up or Down. If other keys land on one, it saves
   nothing and asks again. Capitals are shown as small letters.

@@ -33,6 +33,13 @@ each line of input is an answer:
 If the input isn't a terminal, a line that's neither blank nor an answer stops the review with exit
 code 1. The verdicts before it stay saved.
 
+**If saved work leaves the verdicts file during a review, you're told as the review ends.** Standard
+error names each verdict that it saved and the file no longer has. If a note lacks a paragraph that the
+review last saved in it, the saved note is printed there too. Neither is restored, since you may have
+deleted it on purpose, and the exit code stays 0.
+
+    survivors: a.js:1:5 BooleanLiteral was saved as killable, but the verdicts file no longer says so
+
 **Any edit to a file makes all of its verdicts and notes lapse.** One applies only if the file's name,
 the location, the operator and the replacement are the same, and so is the file's whole source, apart
 from the kind of line end. Lapsed ones stay saved, aren't listed or counted, and apply again if that
@@ -193,6 +200,8 @@ For all of these, the following are only tested:
   reports.
 - That a saved verdict or note survives kills, power cuts, a failing disk and a second session, on a
   simulated machine, and that two edits of a note at once are both kept.
+- That a review names just the saved work that its file lacks, in order, over drawn histories in which
+  the file is removed, replaced or damaged.
 - That carries do what a slow model does, over drawn histories of edits and renames.
 - That a carry is saved whole or not at all, whatever fails, and takes turns with a review or another
   carry.

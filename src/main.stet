@@ -46,11 +46,12 @@ fn run(options: Options) {
     return run_import(report, options.verdicts.path(), other.path(), is_preview: options.status)
   }
 
-  if not options.status {
+  ledger = if options.status {
+    store.load_ledger(options.verdicts.path(), report)
+  } else {
     session.review(report, options.verdicts.path(), options.context)
   }
 
-  ledger = store.load_ledger(options.verdicts.path(), report)
   if options.status {
     session.warn_of_changes(report, ledger)
     io.write_stdout(summary.findings(report, ledger))

@@ -1526,6 +1526,32 @@ test "a verdict and a note that went with a removed file are named" with scenari
   })
 }
 
+test "a lost verdict is named even if its mutant has been given another" with scenarios {
+  with_tool(() => {
+    session = start_command("report verdicts")
+    answer(session, "k\n")
+    write_file("verdicts", Ledger().encode())
+    answer(session, "s\ne\ns\n")
+    expect session.exit_code() == 0 and saved().verdicts.get(mutant(1, "Math")) == :equivalent
+    expect session.stderr() == lost_verdict("a.js:1:3 Math", :killable)
+  })
+}
+
+test "lost work can't send commands to the terminal" with scenarios {
+  with_tool(() => {
+    Exec.register("sh", editor())
+    write_file("report", report_of([entry(1, "a\n\u{1b}[31m"), entry(2, "Math")]))
+    session = start_note("\u{1b}[8mhidden")
+    expect becomes_true(2m, () => session.stdout().contains("Saved the note."))
+    answer(session, "k\n")
+    remove_verdicts()
+    answer(session, "q\n")
+    title = "a.js:1:3 a\u{fffd}\u{fffd}[31m"
+    expect session.stderr()
+      == lost_verdict(title, :killable) + lost_note(title, ["\u{fffd}[8mhidden"])
+  })
+}
+
 // Each word is a paragraph.
 table Draft | text: Str {
   empty     | ""

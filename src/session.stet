@@ -4,16 +4,23 @@ import user
 import ./ask
 import ./ledger { Ledger, Verdict }
 import ./page
+import ./receipts { Receipts }
 import ./report { Mutant, Report }
 import ./store
 import ./summary
 import ./triage
 
 // `ledger` is only ever set to what the file at `path` held.
-type Session { report: read Report, path: Path, context: Size, ledger: Ledger }
+type Session {
+  report: read Report,
+  path: Path,
+  context: Size,
+  ledger: Ledger,
+  receipts: Receipts = Receipts {},
+}
 
-// Returns when the reviewer quits, or no survivor is left.
-pub fn review(report: Report, path: Path, context: Size) {
+// Returns what the file holds when the reviewer quits, or no survivor is left.
+pub fn review(report: Report, path: Path, context: Size) -> Ledger {
   // Each choice is made from what the file held at the latest save.
   claim before triage.next_mutant(from, verdicts) {
     identical(from, report)
@@ -47,15 +54,42 @@ pub fn review(report: Report, path: Path, context: Size) {
     last store.save_verdict(_, _, _, mutant, verdict) returned saved and identical(ledger, saved)
   }
 
-  if report.survivors.is_empty() { return }
+  if report.survivors.is_empty() { return store.load_ledger(path, report) }
 
   var session = Session { report, path, context, ledger: store.resume_ledger(path, report) }
   warn_of_changes(report, session.ledger)
   Console.print("{summary.progress(report.survivors, session.ledger)}\n")
-  while triage.next_mutant(report, session.ledger.verdicts) is some(mutant) {
-    verdict = session.examine(mutant) else return Console.print("")
-    session.record(mutant, verdict)
+  session.go_through_survivors() catch e {
+    // Lost work is still named, but the first error is the one to report.
+    _ = session.finish() catch _ {}
+    fail e
   }
+
+  session.finish()
+}
+
+fn Session.go_through_survivors(edit self) {
+  while triage.next_mutant(@report, @ledger.verdicts) is some(mutant) {
+    verdict = @examine(mutant) else return Console.print("")
+    @record(mutant, verdict)
+  }
+}
+
+// Reads the file once more, and names the saved work that it lacks. None of that is restored, since
+// it may have been deleted on purpose.
+fn Session.finish(self) -> Ledger {
+  found = store.load_ledger(@path, @report) catch e {
+    // Nothing can be resumed from a file that can't be read.
+    warn_of_losses(@receipts, Ledger())
+    fail e
+  }
+
+  warn_of_losses(@receipts, found)
+  found
+}
+
+fn warn_of_losses(receipts: Receipts, ledger: Ledger) {
+  for loss in receipts.missing_from(ledger) { io.print_error("survivors: {loss.message()}") }
 }
 
 pub fn warn_of_changes(report: Report, ledger: Ledger) {
@@ -115,6 +149,7 @@ fn Session.edit_note(edit self, mutant: Mutant) {
     fail e
   }
 
+  @receipts.notes[mutant] = @ledger.note(mutant)
   Console.print("Saved the note.")
 }
 
@@ -145,5 +180,6 @@ fn Session.record(edit self, mutant: Mutant, verdict: Verdict) {
   claim before store.save_verdict(_, _, known, _, _) { identical(known, old @ledger) }
 
   @ledger = store.save_verdict(@path, @report, @ledger, mutant, verdict)
+  if @ledger.verdicts[mutant] == verdict { @receipts.verdicts.add((mutant, verdict)) }
   Console.print("{summary.outcome(mutant, verdict, @report.survivors, @ledger)}\n")
 }

@@ -1,0 +1,59 @@
+// What a review has called saved. The verdicts file can be replaced or removed at any time, so the
+// review compares the two as it ends.
+import ./ledger { Ledger, Verdict }
+import ./page
+import ./paragraphs { covers }
+import ./report { Mutant }
+
+// A mutant whose verdict has gone is offered again, so it may have several verdicts here. It has
+// only its latest note.
+pub data Receipts { verdicts: Set<(Mutant, Verdict)> = Set(), notes: Map<Mutant, Text> = Map() }
+
+pub data Loss { mutant: Mutant, work: Work }
+pub type Work = verdict(Verdict) | note(Text)
+
+// Returns what the ledger lacks, in the order of the survivors.
+pub fn Receipts.missing_from(self, ledger: Ledger) -> List<Loss> {
+  claim every (mutant, verdict) in @verdicts {
+    ledger.verdicts.get(mutant) == verdict or result.has(Loss { mutant, work: :verdict(verdict) })
+  }
+
+  claim every mutant, note in @notes {
+    covers(ledger.note(mutant), note) or result.has(Loss { mutant, work: :note(note) })
+  }
+
+  claim every loss in result {
+    Loss { mutant, work } = loss
+    match work {
+      :verdict(verdict) =>
+        @verdicts.has((mutant, verdict)) and ledger.verdicts.get(mutant) != verdict
+      :note(note) => @notes.get(mutant) == note and not covers(ledger.note(mutant), note)
+    }
+  }
+
+  var losses = List<Loss>()
+  for (mutant, verdict) in @verdicts {
+    if ledger.verdicts.get(mutant) != verdict {
+      losses.push(Loss { mutant, work: :verdict(verdict) })
+    }
+  }
+
+  for mutant, note in @notes {
+    if not paragraphs.has_all(ledger.note(mutant), note) {
+      losses.push(Loss { mutant, work: :note(note) })
+    }
+  }
+
+  losses.sorted_by(loss => loss.mutant)
+}
+
+pub fn Loss.message(self) -> Text {
+  title = page.printable(@mutant.title())
+  match @work {
+    :verdict(verdict) =>
+      "{title} was saved as {verdict.name}, but the verdicts file no longer says so"
+    :note(note) =>
+      "{title} was saved with this note, but the verdicts file no longer has all of it:\n"
+        + page.note(note).trim_suffix("\n")
+  }
+}
