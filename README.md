@@ -153,6 +153,10 @@ Each point ends with where its proof stops. The gaps that several share are list
   - `--status` never saves, so neither does a preview. Nothing but a save writes a file, apart from
     your pager, your editor and its draft.
   - That the disk keeps a save, and that sessions take turns, is only tested.
+- **Lost work.** However a review ends, short of being stopped, it reads the file again and finds each
+  verdict that it called saved and the file lacks. Of the notes that it remembers saving, it finds just
+  those that have lost a paragraph. That it remembers each one's latest text, and nothing that it didn't
+  save, is only tested, and so is printing what it finds.
 - **The text that was judged.** A verdict counts toward the estimates and the next choice only for the
   survivor with the same file, place, change and whole source. That source is kept in the verdicts
   file. A file is called changed just when it has survivors, and verdicts on other texts alone. This

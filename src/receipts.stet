@@ -14,37 +14,44 @@ pub type Work = verdict(Verdict) | note(Text)
 
 // Returns what the ledger lacks, in the order of the survivors.
 pub fn Receipts.missing_from(self, ledger: Ledger) -> List<Loss> {
-  claim every (mutant, verdict) in @verdicts {
-    ledger.verdicts.get(mutant) == verdict or result.has(Loss { mutant, work: :verdict(verdict) })
-  }
-
-  claim every mutant, note in @notes {
-    covers(ledger.note(mutant), note) or result.has(Loss { mutant, work: :note(note) })
-  }
-
-  claim every loss in result {
-    Loss { mutant, work } = loss
-    match work {
-      :verdict(verdict) =>
-        @verdicts.has((mutant, verdict)) and ledger.verdicts.get(mutant) != verdict
-      :note(note) => @notes.get(mutant) == note and not covers(ledger.note(mutant), note)
-    }
-  }
+  claim every loss: Loss { result.has(loss) == is_lost(loss, self, ledger) }
 
   var losses = List<Loss>()
   for (mutant, verdict) in @verdicts {
+    invariant every loss: Loss {
+      losses.has(loss)
+        == (is_lost(loss, self, ledger)
+          and loss.work is :verdict(given)
+          and not _rest.has((loss.mutant, given)))
+    }
+
     if ledger.verdicts.get(mutant) != verdict {
       losses.push(Loss { mutant, work: :verdict(verdict) })
     }
   }
 
   for mutant, note in @notes {
+    invariant every loss: Loss {
+      losses.has(loss)
+        == (is_lost(loss, self, ledger)
+          and (loss.work is :verdict(_) or not _rest.has(loss.mutant)))
+    }
+
     if not paragraphs.has_all(ledger.note(mutant), note) {
       losses.push(Loss { mutant, work: :note(note) })
     }
   }
 
   losses.sorted_by(loss => loss.mutant)
+}
+
+spec fn is_lost(loss: Loss, receipts: Receipts, ledger: Ledger) -> Bool {
+  Loss { mutant, work } = loss
+  match work {
+    :verdict(verdict) =>
+      receipts.verdicts.has((mutant, verdict)) and ledger.verdicts.get(mutant) != verdict
+    :note(note) => receipts.notes.get(mutant) == note and not covers(ledger.note(mutant), note)
+  }
 }
 
 pub fn Loss.message(self) -> Text {

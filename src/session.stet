@@ -54,6 +54,11 @@ pub fn review(report: Report, path: Path, context: Size) -> Ledger {
     last store.save_verdict(_, _, _, mutant, verdict) returned saved and identical(ledger, saved)
   }
 
+  // However it ends, it then looks for lost work, and that covers each verdict that it called
+  // saved.
+  claim after store.change_ledger returned _ { warn_of_losses called }
+  claim before warn_of_losses(receipts, _) { has_each_saved_verdict(receipts) }
+
   if report.survivors.is_empty() { return store.load_ledger(path, report) }
 
   var session = Session { report, path, context, ledger: store.resume_ledger(path, report) }
@@ -68,8 +73,18 @@ pub fn review(report: Report, path: Path, context: Size) -> Ledger {
   session.finish()
 }
 
+spec fn has_each_saved_verdict(receipts: Receipts) -> Bool {
+  every summary.outcome(mutant, verdict, _, _) returned line {
+    not line.starts_with("Saved") or receipts.verdicts.has((mutant, verdict))
+  }
+}
+
 fn Session.go_through_survivors(edit self) {
+  claim has_each_saved_verdict(@receipts)
+
   while triage.next_mutant(@report, @ledger.verdicts) is some(mutant) {
+    invariant has_each_saved_verdict(@receipts)
+
     verdict = @examine(mutant) else return Console.print("")
     @record(mutant, verdict)
   }
@@ -78,6 +93,11 @@ fn Session.go_through_survivors(edit self) {
 // Reads the file once more, and names the saved work that it lacks. None of that is restored, since
 // it may have been deleted on purpose.
 fn Session.finish(self) -> Ledger {
+  claim before warn_of_losses(_, ledger) {
+    (last store.load_ledger returned found and identical(ledger, found))
+      or (store.load_ledger failed and ledger.verdicts.is_empty())
+  }
+
   found = store.load_ledger(@path, @report) catch e {
     // Nothing can be resumed from a file that can't be read.
     warn_of_losses(@receipts, Ledger())
@@ -135,8 +155,11 @@ fn Session.show(self, mutant: Mutant) {
 
 fn Session.edit_note(edit self, mutant: Mutant) {
   claim before Console.print(line) { line != "Saved the note." or store.save_note returned _ }
-  claim before store.save_note(_, _, known, _, opened, edited) {
-    identical(known, old @ledger) and last from_editor(opened) returned text and text == edited
+  claim before store.save_note(_, _, known, noted, opened, edited) {
+    identical(known, old @ledger)
+      and noted == mutant
+      and last from_editor(opened) returned text
+      and text == edited
   }
 
   opened = copy @ledger.note(mutant)
