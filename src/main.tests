@@ -1377,7 +1377,7 @@ fn drafts() -> List<Text> {
 }
 
 // Starts a session that's in the editor, where the reviewer has written `text` and will soon exit.
-fn start_note(text: Str) -> HostProcess {
+fn start_note(text: [u8]) -> HostProcess {
   (earlier, session) = (drafts(), start_command("EDITOR=editor report verdicts"))
   session.type_text("n\n")
   _ = session.wait_for_exit(1s)
@@ -1391,6 +1391,18 @@ test "a note that starts with indented code keeps its shape" with scenarios {
     session = start_note("    a = 1\n    b = 0\n")
     expect becomes_true(2m, () => session.stdout().contains("Saved the note."))
     expect saved().note(mutant(1, "Math")) == "    a = 1\n    b = 0"
+  })
+}
+
+const not_utf8 = "survivors: characters were lost, since notes must be saved as UTF-8\n"
+
+test "a note that isn't UTF-8 is saved, and I'm told that characters were lost" with scenarios {
+  with_tool(() => {
+    Exec.register("sh", editor())
+    session = start_note(concat(["caf", [0xe9], "\n"]))
+    expect becomes_true(2m, () => session.stdout().contains("Saved the note."))
+    expect saved().note(mutant(1, "Math")) == "caf\u{fffd}"
+    expect session.stderr() == not_utf8
   })
 }
 
