@@ -1406,6 +1406,38 @@ test "a note that isn't UTF-8 is saved, and I'm told that characters were lost" 
   })
 }
 
+// A letter as an editor might save it, and how it reads as UTF-8.
+table Letter  | bytes: [u8]  | reads_as: Str {
+  plain       | "a"          | "a"
+  accent      | "é"          | "é"
+  replaced    | "\u{fffd}"   | "\u{fffd}"
+  latin_1     | [0xe9]       | "\u{fffd}"
+  cut_short   | [0xe8, 0xaa] | "\u{fffd}"
+  utf_16_mark | [0xff, 0xfe] | "\u{fffd}\u{fffd}"
+}
+
+fn read_as_note(letters: [Letter]) -> Text { letters.map(each => copy each.reads_as).join("") }
+
+test "I'm warned just when an edit leaves more U+FFFD, whatever else the note has" (
+  letters: [[Letter?; 3]; 2],
+  is_changed_meanwhile: Bool,
+) with scenarios {
+  [had, typed] =
+    letters.map(drawn => drawn.filter_map(letter => letter)) else panic("there are two")
+  (opened, edited) = (read_as_note(had), read_as_note(typed))
+  with_tool(() => {
+    Exec.register("sh", editor())
+    write_notes("verdicts", [opened])
+    session = start_note(typed.flat_map(letter => copy letter.bytes))
+    if is_changed_meanwhile { write_notes("verdicts", ["theirs \u{fffd}"]) }
+    session.type_text("q\n")
+    expect session.wait_for_exit(2m) == 0
+    is_damaged = edited.count("\u{fffd}") > opened.count("\u{fffd}")
+    expect session.stderr() == if is_damaged { not_utf8 } else { "" }
+    if not is_changed_meanwhile { expect notes_in("verdicts").join("") == edited }
+  })
+}
+
 table Piece | written: Str {
   space     | " "
   tab       | "\t"
