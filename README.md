@@ -33,6 +33,9 @@ each line of input is an answer:
 If the input isn't a terminal, a line that's neither blank nor an answer stops the review with exit
 code 1. The verdicts before it stay saved.
 
+Have your editor save notes as UTF-8. Other bytes become U+FFFD. If an edit leaves a note with more of
+those than it had, it's still saved, and standard error says that characters were lost.
+
 **If saved work leaves the verdicts file during a review, you're told as the review ends.** Standard
 error names each verdict that it saved and the file no longer has. If a note lacks a paragraph that the
 review last saved in it, the saved note is printed there too. Neither is restored, since you may have
@@ -194,6 +197,7 @@ For all of these, the following are only tested:
 
 ## What's only tested
 - The page, the pager, the editor and `--status`'s list, and how control characters are shown.
+- That you're warned just when an edit adds U+FFFD to a note.
 - That a page's marks are under the whole replacement and nothing else, over drawn changes.
 - That each choice in the menu can be picked, in either case, on a simulated terminal and a real one.
 - That every verdict is saved before the next question, and that a resumed session goes on as an

@@ -166,6 +166,11 @@ fn Session.edit_note(edit self, mutant: Mutant) {
   edited = from_editor(opened) else return
   if edited == opened { return Console.print("The note is unchanged.") }
 
+  // `any_editor` turns bytes that aren't UTF-8 into U+FFFD, and gives no other sign of them.
+  if edited.count("\u{fffd}") > opened.count("\u{fffd}") {
+    io.print_error("survivors: characters were lost, since notes must be saved as UTF-8")
+  }
+
   @ledger = store.save_note(@path, @report, @ledger, mutant, opened, edited) catch e {
     // The editor's file is gone, so this is the only copy.
     Console.print("This note may not have been saved:\n{page.note(edited)}")

@@ -28,6 +28,12 @@ review 'echo damaged > verdicts.json; echo precious >' 'n\nq\n' || code=$?
 test "$code" = 1
 grep -qxF '  | precious' out
 
+# A note in Latin-1 is saved, with a warning.
+cp before.json verdicts.json
+review 'printf "caf\351\n" >' 'n\nq\n'
+grep -qF 'Saved the note.' out
+grep -qF 'notes must be saved as UTF-8' err
+
 # Emptying a note removes it.
 cp before.json verdicts.json
 review ': >' 'n\nq\n'
