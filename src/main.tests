@@ -921,6 +921,16 @@ fn write_other_file() {
   write_file("other", theirs.encode())
 }
 
+test "a second --import is a wrong command line" with scenarios {
+  with_tool(() => {
+    write_other_file()
+    _ = run_command("report third", input: "k\n")
+    outcome = run_command("report verdicts --import other --import third")
+    expect outcome.exit_code == 2 and outcome.stdout == "" and outcome.stderr.contains("--import")
+    expect read_file("verdicts") is none
+  })
+}
+
 test "whatever fails, an import is saved whole or not at all" with scenarios {
   with_tool(() => {
     write_other_file()
