@@ -931,6 +931,32 @@ test "a second --import is a wrong command line" with scenarios {
   })
 }
 
+table Argument | words: Str       | names_file: Bool {
+  import_other | "--import other" | true
+  import_third | "--import=third" | true
+  operand      | "third"          | true
+  status       | "--status"       | false
+  context      | "-C 1"           | false
+}
+
+test "no file on a command line is ignored, and other options may be repeated" (
+  drawn: [Argument?; 4],
+) with scenarios {
+  with_tool(() => {
+    for file in ["other", "third"] { _ = run_command("report {file}", input: "k\n") }
+    arguments = drawn.filter_map(argument => argument)
+    outcome = run_command("report verdicts {arguments.map(each => copy each.words).join(" ")}")
+    files = arguments.count(each => each.names_file)
+    if files > 1 or arguments.has(:operand) {
+      expect outcome.exit_code == 2 and outcome.stdout == "" and read_file("verdicts") is none
+      expect arguments.has(:operand) or outcome.stderr.contains("--import")
+    } else {
+      expect outcome.exit_code == 0
+        and outcome.stdout.ends_with("Reviewed {files} of 3 survivors.\n")
+    }
+  })
+}
+
 test "whatever fails, an import is saved whole or not at all" with scenarios {
   with_tool(() => {
     write_other_file()
