@@ -56,7 +56,7 @@ None.
   takes under 200 MB.
 - An import that copies nothing still creates my file, or ties its first-format entries. But if FILE
   is my own file, by any name, nothing is imported or written.
-- If `--import` is given twice, only the last counts.
+- If `--context` is given twice, only the last counts.
 - A text enters my file with the first verdict or note that's imported for it, so a later carry takes
   it for the latest, wherever it stood in FILE.
 - A verdict that I already have stands in an import, even if it's a skip or was carried, and the exit

@@ -124,7 +124,7 @@ into your verdicts file, and asks nothing. That includes skips, and lapsed entri
   3. Otherwise the whole of FILE's is added below yours, after an empty line.
 
 FILE is only read, and has to exist. Your file is created if it's missing. An import may run during a
-review, but `--import` can't be given with `--carry`.
+review, but `--import` can't be given twice, or with `--carry`.
 
 ## What's proved
 Each point ends with where its proof stops. The gaps that several share are listed after them.

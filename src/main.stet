@@ -109,8 +109,20 @@ fn run_import(report: Report, path: Path, other: Path, is_preview: Bool) {
   io.write_stdout(summary.estimates(report.survivors, changed.ledger))
 }
 
+// `cli.read` keeps the last of a repeated option. Its `reject_repeats` would refuse a second
+// `--context` too, and `--help` would say that a list of files can be repeated.
+fn is_import_repeated() -> Bool {
+  words = Env.args()
+  options_end = words.find_where(word => word == "--") else words.size
+  words[..options_end].count(word => word == "--import" or word.starts_with("--import=")) > 1
+}
+
 fn main() -> u8 {
   options = cli.read<Options>("survivors") catch e { return cli.report(e) }
+  if is_import_repeated() {
+    return cli.report(cli.invalid("survivors", "--import was given twice"))
+  }
+
   run(options) catch e {
     return match e {
       store.FileProblem(problem) =>

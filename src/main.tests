@@ -931,6 +931,14 @@ test "a second --import is a wrong command line" with scenarios {
   })
 }
 
+test "a file that's named --import isn't taken for a second one" with scenarios {
+  with_tool(() => {
+    write_other_file()
+    expect run_command("--import other -- report --import").stdout.contains("Imported 3 verdicts")
+    expect run_command("report verdicts --import=--import").stdout.contains("Imported 3 verdicts")
+  })
+}
+
 table Argument | words: Str       | names_file: Bool {
   import_other | "--import other" | true
   import_third | "--import=third" | true
