@@ -25,8 +25,8 @@ The marks count one column for a code point and four for a tab, so wide characte
 In the menu, use the arrows or type a first letter in either case, and press Enter. If other keys land
 on a verdict, it isn't saved, and you're asked again. `note` opens a note on the mutant in $VISUAL or
 $EDITOR, and `view again` goes back to $PAGER. Esc quits. **Every verdict is final, even a skip.** To
-take one back, delete its entry from the verdicts file. If the input or the output isn't a terminal,
-each line of input is an answer:
+take one back, delete its entry from the verdicts file. A later carry can bring it back, unless you
+first give a new one. If the input or the output isn't a terminal, each line of input is an answer:
 
     printf 'killable\nskip\nquit\n' | tmp/survivors example/report.json tmp/verdicts.json
 
