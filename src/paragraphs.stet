@@ -62,19 +62,10 @@ pub proof fn joining_keeps_both(above: [u8], below: [u8]) {
   claim of(joined) == of(above) + of(below)
   claim quotes(joined, above) and quotes(joined, below)
 
-  parts_join([], '\n', below)
   parts_join(above, '\n', ['\n'] + below)
-  prove joined == above + ['\n'] + (['\n'] + below)
-  prove joined.parts('\n') == above.parts('\n') + [[]] + below.parts('\n')
   prove lines_of(joined) == lines_of(above) + [[]] + lines_of(below)
   splits_at_empty(lines_of(above), lines_of(below))
-  filter_join(
-    between_empty(lines_of(above)),
-    between_empty(lines_of(below)),
-    paragraph => paragraph.size > 0,
-  )
 
-  prove of(joined) == of(above) + of(below)
   prove of(above).is_prefix_of(of(joined)[0..])
   prove of(below).is_prefix_of(of(joined)[of(above).size..])
 }
@@ -82,16 +73,8 @@ pub proof fn joining_keeps_both(above: [u8], below: [u8]) {
 proof fn splits_at_empty(above: [List<u8>], below: [List<u8>]) {
   claim between_empty(above + [[]] + below) == between_empty(above) + between_empty(below)
 
-  joined = above + [[]] + below
   if above.find_where(line => line.size == 0) is some(end) {
-    find_at(joined, line => line.size == 0, end)
-    prove joined[end + 1..] == above[end + 1..] + [[]] + below
-    prove joined[..end] == above[..end]
     splits_at_empty(above[end + 1..], below)
-  } else {
-    find_at(joined, line => line.size == 0, above.size)
-    prove joined[above.size + 1..] == below
-    prove joined[..above.size] == above
   }
 }
 
