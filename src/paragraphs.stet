@@ -42,8 +42,8 @@ pub fn has_in_order(note: Str, other: Str) -> Bool {
   false
 }
 
-// A CR at the note's very end goes too, or its last paragraph would change when another is added
-// below it. `Str.lines` would do likewise to a first paragraph that has a byte-order mark.
+// A paragraph has to read the same wherever it stands in a note. So the last line loses its CR like
+// any other, and this doesn't use `Str.lines`, which drops a byte-order mark from the first alone.
 fn split(note: [u8]) -> List<List<List<u8>>> {
   claim result == of(note)
 

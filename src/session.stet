@@ -54,10 +54,15 @@ pub fn review(report: Report, path: Path, context: Size) -> Ledger {
     last store.save_verdict(_, _, _, mutant, verdict) returned saved and identical(ledger, saved)
   }
 
-  // However it ends, it then looks for lost work, and that covers each verdict that it called
+  // However it ends, it reads the file again, and looks there for each verdict that it called
   // saved.
-  claim after store.change_ledger returned _ { warn_of_losses called }
-  claim before warn_of_losses(receipts, _) { has_each_saved_verdict(receipts) }
+  claim after store.change_ledger returned _ { store.load_ledger called }
+  claim after store.change_ledger returned _ { Receipts.missing_from called }
+  claim before Receipts.missing_from(receipts, ledger) {
+    has_each_saved_verdict(receipts)
+      and ((last store.load_ledger returned found and identical(ledger, found))
+        or (store.load_ledger failed and ledger.verdicts.is_empty()))
+  }
 
   if report.survivors.is_empty() { return store.load_ledger(path, report) }
 
@@ -93,11 +98,6 @@ fn Session.go_through_survivors(edit self) {
 // Reads the file once more, and names the saved work that it lacks. None of that is restored, since
 // it may have been deleted on purpose.
 fn Session.finish(self) -> Ledger {
-  claim before warn_of_losses(_, ledger) {
-    (last store.load_ledger returned found and identical(ledger, found))
-      or (store.load_ledger failed and ledger.verdicts.is_empty())
-  }
-
   found = store.load_ledger(@path, @report) catch e {
     // Nothing can be resumed from a file that can't be read.
     warn_of_losses(@receipts, Ledger())
