@@ -1,6 +1,6 @@
 import json
 import random
-import ./samples { entry, entry_for, file_of, mutant, report_on }
+import ./samples { entry, entry_for, file_of, mutant_in, report_on }
 
 // Each letter stands for a line such as "a + b", whose plus sign is a mutant.
 fn text_of(letters: Str) -> Text { letters.char_list().map(letter => "{letter} + b\n").join("") }
@@ -11,8 +11,7 @@ fn surviving(name: Str, text: Str) -> Text {
 }
 
 fn Ledger.judge_line(edit self, file: Str, text: Str, line: Int, verdict: Verdict = :killable) {
-  code = Source(text)
-  @judge(Mutant { ..mutant(line, "Math"), file, source: code.digest }, code, verdict)
+  @judge(mutant_in(file, text, [line, 3, line, 4], "Math", "-"), Source(text), verdict)
 }
 
 fn place(mutant: Mutant) -> Text { "{mutant.file}:{mutant.location.start.line}" }
@@ -60,29 +59,18 @@ test "a blank last line is part of a stretch" {
 }
 
 test "an empty text has no stretch to find" {
-  (empty, start) = (Source(""), Position { line: 1, column: 1 })
-  lapsed = Mutant {
-    ..mutant(1, "Math"),
-    location: Location { start, end: start },
-    source: empty.digest,
-  }
-
+  lapsed = mutant_in("a.js", "", [1, 1, 1, 1], "Math", "-")
   var ledger = Ledger()
-  ledger.judge(lapsed, empty, :killable)
+  ledger.judge(lapsed, Source(""), :killable)
   expect moves(ledger, [file_of("a.js", "\n", [entry_for(lapsed)])]) == ""
   expect moves(ledger, [file_of("b.js", "", [entry_for(lapsed)])]) == "a.js:1 to b.js:1"
 }
 
 test "a mutant may end just past the final line end" {
-  (judged, now) = (Source(text_of("ab")), each(text_of("xab"), text_of("xaby")))
-  location = Location {
-    start: Position { line: 2, column: 3 },
-    end: Position { line: 3, column: 1 },
-  }
-
+  (judged, now) = (text_of("ab"), each(text_of("xab"), text_of("xaby")))
   var ledger = Ledger()
-  ledger.judge(Mutant { ..mutant(2, "Math"), location, source: judged.digest }, judged, :killable)
-  spanning = entry(3, "Math").replace(`"line":3,"column":4`, `"line":4,"column":1`)
+  ledger.judge(mutant_in("a.js", judged, [2, 3, 3, 1], "Math", "-"), Source(judged), :killable)
+  spanning = entry_for(mutant_in("a.js", now, [3, 3, 4, 1], "Math", "-"))
   expect moves(ledger, [file_of("a.js", now, [spanning])]) == "a.js:2 to a.js:3"
 }
 
@@ -94,8 +82,8 @@ test "the change and the columns have to be the same" {
     entry(line, "Logic"),
     entry(line, "Math", "*"),
     entry(line, "Math", status: "Killed"),
-    entry(line, "Math").replace(`"column":3`, `"column":2`),
-    entry(line, "Math").replace(`"column":4`, `"column":5`),
+    entry_for(mutant_in(name, text, [line, 2, line, 4], "Math", "-")),
+    entry_for(mutant_in(name, text, [line, 3, line, 5], "Math", "-")),
   ]
 
   expect moves(ledger, [file_of(name, text, others)]) == ""
@@ -156,14 +144,7 @@ data Model {
 fn Version.text(self) -> Text { @lines.map(line => "{line} + b\n").join("") }
 
 fn Spot.mutant(self) -> Mutant {
-  start = Position { line: @first + 1, column: 3 }
-  location = Location { start, end: Position { line: @last + 1, column: 4 } }
-  Mutant {
-    ..mutant(1, "Math"),
-    file: @version.file,
-    location,
-    source: source.digest_of(@version.text()),
-  }
+  mutant_in(@version.file, @version.text(), [@first + 1, 3, @last + 1, 4], "Math", "-")
 }
 
 fn occurrences(stretch: [Text], lines: [Text]) -> List<Int> {

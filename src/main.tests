@@ -7,8 +7,10 @@ import server/scenarios {
 }
 import ./ledger { Ledger, LedgerV1, MutantV1, Transfer, Verdict }
 import ./report { Mutant }
-import ./source { Excerpt, Location, Position, Source }
-import ./samples { code, entry, entry_for, file_of, mutant, old_mutant, report_of, report_on }
+import ./source { Excerpt, Source }
+import ./samples {
+  code, entry, entry_for, file_of, mutant, mutant_in, old_mutant, report_of, report_on,
+}
 
 // Runs a test's commands on a machine that has a report with three survivors.
 fn with_tool(scene: fn()) {
@@ -239,11 +241,9 @@ const is_admin = "function isAdmin() \{\n  return true;\n}\n"
 
 // A file in a report, where `true -> false` has survived on each of these lines.
 fn returning_true(name: Str, text: Str, lines: [Int]) -> Text {
-  entries = lines.map(
-    line => entry(line, "BooleanLiteral", "false").replace(":3}", ":10}").replace(":4}", ":14}")
-  )
-
-  file_of(name, text, entries)
+  survivors =
+    lines.map(line => mutant_in(name, text, [line, 10, line, 14], "BooleanLiteral", "false"))
+  file_of(name, text, survivors.map(survivor => entry_for(survivor)))
 }
 
 fn write_reports() {
@@ -435,9 +435,8 @@ fn cart_mutants(text: Str, shift: Int) -> List<Mutant> {
   ]
 
   changes.map(((operator, replacement, at)) => {
-    start = Position { line: at[0] + shift, column: at[1] }
-    location = Location { start, end: Position { line: at[2] + shift, column: at[3] } }
-    Mutant { file: "src/cart.js", location, operator, replacement, source: Source(text).digest }
+    place = [at[0] + shift, at[1], at[2] + shift, at[3]]
+    mutant_in("src/cart.js", text, place, operator, replacement)
   })
 }
 
@@ -453,7 +452,9 @@ test "a carry passes over a skip, a judged survivor and code near an edit" with 
   ledger.revise_note(lapsed[1], Source(cart), "", "An empty cart is never shipped.")
   ledger.judge(survivors[1], Source(edited), :killable)
   with_tool(() => {
-    write_file("report", report_on([file_of("src/cart.js", edited, survivors.map(entry_for))]))
+    write_file("report", report_on([
+      file_of("src/cart.js", edited, survivors.map(survivor => entry_for(survivor))),
+    ]))
     write_file("verdicts", ledger.encode())
     expect run_command("report verdicts --carry") == CommandResult {
       stdout: """
@@ -647,27 +648,21 @@ const ready = "export const ready = true;\n"
 
 // The four mutants in a.js, which is `total`, and then the one in b.js.
 fn two_files_mutants(b_text: Str = ready) -> List<Mutant> {
-  changes: List<(Text, Text, Text, [Int; 3])> = [
-    ("a.js", "ArithmeticOperator", "a - b", [2, 15, 20]),
-    ("a.js", "BooleanLiteral", "false", [3, 18, 22]),
-    ("a.js", "ArithmeticOperator", "a + b", [4, 16, 21]),
-    ("a.js", "EqualityOperator", "sum >= left", [5, 10, 20]),
-    ("b.js", "BooleanLiteral", "false", [1, 22, 26]),
+  [
+    mutant_in("a.js", total, [2, 15, 2, 20], "ArithmeticOperator", "a - b"),
+    mutant_in("a.js", total, [3, 18, 3, 22], "BooleanLiteral", "false"),
+    mutant_in("a.js", total, [4, 16, 4, 21], "ArithmeticOperator", "a + b"),
+    mutant_in("a.js", total, [5, 10, 5, 20], "EqualityOperator", "sum >= left"),
+    mutant_in("b.js", b_text, [1, 22, 1, 26], "BooleanLiteral", "false"),
   ]
-
-  changes.map(((file, operator, replacement, at)) => {
-    start = Position { line: at[0], column: at[1] }
-    location = Location { start, end: Position { ..start, column: at[2] } }
-    source = Source(if file == "a.js" { total } else { b_text }).digest
-    Mutant { file, location, operator, replacement, source }
-  })
 }
 
 // In the later report, the third mutant is killed and b.js is edited.
 fn write_two_files_report(is_later: Bool) {
   b_text = if is_later { "{ready}ready.toString();\n" } else { copy ready }
-  var entries = two_files_mutants(b_text).map(entry_for)
-  if is_later { entries[2] = entries[2].replace("Survived", "Killed") }
+  mutants = two_files_mutants(b_text)
+  var entries = mutants.map(survivor => entry_for(survivor))
+  if is_later { entries[2] = entry_for(mutants[2], "Killed") }
   write_file("report", report_on([
     file_of("a.js", total, entries[..4]),
     file_of("b.js", b_text, entries[4..]),

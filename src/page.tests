@@ -1,5 +1,4 @@
-import ./samples { mutant }
-import ./source { Location, Position }
+import ./samples { mutant, mutant_in }
 
 test "a change is shown among its neighbors" {
   code = Source("\n".repeat(6) + "hidden\n\na + b\n\tafter\nhidden\n")
@@ -22,13 +21,8 @@ test "the context stops at the ends of the file" {
 }
 
 test "a change can remove and add several lines" {
-  location = Location {
-    start: Position { line: 1, column: 5 },
-    end: Position { line: 3, column: 2 },
-  }
-
   code = Source("x = [\n  1\n];")
-  expect render(Mutant { ..mutant(1, "Block", "[\n]"), location }, code, 3) == """
+  expect render(mutant_in("a.js", code.text, [1, 5, 3, 2], "Block", "[\n]"), code, 3) == """
       a.js:1:5 Block
 
       1 - x = [
@@ -50,12 +44,7 @@ test "no text from a report reaches the terminal as a control character" (text: 
 
 // A mutant that runs from one line and column to another.
 fn replacing(start: (Int, Int), end: (Int, Int), replacement: Str) -> Mutant {
-  location = Location {
-    start: Position { line: start.0, column: start.1 },
-    end: Position { line: end.0, column: end.1 },
-  }
-
-  Mutant { ..mutant(1, "Logic", replacement), location }
+  mutant_in("a.js", "", [start.0, start.1, end.0, end.1], "Logic", replacement)
 }
 
 test "marks show where the replacement ends" {

@@ -4,27 +4,34 @@ import ./ledger { MutantV1 }
 import ./report { Mutant }
 import ./source { Excerpt, Location, Position, Source }
 
-// A mutant in a report that replaces the operator of "a + b" on this line.
-pub fn entry(line: Int, operator: Str, replacement: Str = "-", status: Str = "Survived") -> Text {
-  `{"id":"1","mutatorName":`
-    + json.quote(operator)
-    + `,"replacement":`
-    + json.quote(replacement)
-    + `,"status":"`
-    + status
-    + `","location":{"start":{"line":`
-    + "{line}"
-    + `,"column":3},"end":{"line":`
-    + "{line}"
-    + `,"column":4}}}`
+// Every sample mutant is built here. `place` is its start's line and column, and then its end's.
+pub fn mutant_in(file: Str, text: Str, place: [Int; 4], operator: Str, replacement: Str) -> Mutant {
+  start = Position { line: place[0], column: place[1] }
+  end = Position { line: place[2], column: place[3] }
+  Mutant {
+    file,
+    location: Location { start, end },
+    operator,
+    replacement,
+    source: Source(text).digest,
+  }
 }
 
-// The entry that reads as this survivor, wherever it is.
-pub fn entry_for(survivor: Mutant) -> Text {
-  Location { start, end } = survivor.location
-  entry(0, survivor.operator, survivor.replacement)
-    .replace(`"line":0,"column":3`, "\"line\":{start.line},\"column\":{start.column}")
-    .replace(`"line":0,"column":4`, "\"line\":{end.line},\"column\":{end.column}")
+// What a report says of this mutant. The names are spelled out, and not taken from the reader's
+// types, so that a slip in those is found.
+pub fn entry_for(reported: Mutant, status: Str = "Survived") -> Text {
+  Location { start, end } = reported.location
+  json.object()
+    .text("id", "1")
+    .text("mutatorName", reported.operator)
+    .text("replacement", reported.replacement)
+    .text("status", status)
+    .object("location", json.object().object("start", written(start)).object("end", written(end)))
+    .finish()
+}
+
+fn written(position: Position) -> json.Writer {
+  json.object().put("line", position.line).put("column", position.column)
 }
 
 // A report on a.js, whose lines are all "a + b".
@@ -48,10 +55,13 @@ pub fn file_of(name: Str, text: Str, entries: [Text]) -> Text {
 // The source that `report_of` gives by default.
 pub fn code() -> Source { Source("a + b\n".repeat(3)) }
 
-// What `entry` reads as, in that source.
+// The mutant that replaces the operator of "a + b" on this line of that source.
 pub fn mutant(line: Int, operator: Str, replacement: Str = "-") -> Mutant {
-  location = Location { start: Position { line, column: 3 }, end: Position { line, column: 4 } }
-  Mutant { file: "a.js", location, operator, replacement, source: code().digest }
+  mutant_in("a.js", code().text, [line, 3, line, 4], operator, replacement)
+}
+
+pub fn entry(line: Int, operator: Str, replacement: Str = "-", status: Str = "Survived") -> Text {
+  entry_for(mutant(line, operator, replacement), status)
 }
 
 // What the first format saved for `entry(line, "Math")`.
