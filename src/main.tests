@@ -2,12 +2,17 @@
 import exec { Script }
 import json
 import server/scenarios {
-  CommandResult, HostProcess, becomes_true, check_all_or_nothing, check_concurrent, power_loss,
-  read_file, run_command, start_command, write_file,
+  CommandResult, becomes_true, check_all_or_nothing, check_concurrent, power_loss, read_file,
+  run_command, start_command, write_file,
 }
 import ./ledger { Ledger, LedgerV1, MutantV1, Transfer, Verdict }
 import ./report { Mutant }
 import ./source { Excerpt, Source }
+import ./scenes/steps {
+  answer, changed, expect_refusal, notes_in, press, question, remove_verdicts, saved, start_at_menu,
+  start_note, start_with_editor, start_with_pager, wait_for_questions, wait_for_saved_note,
+  write_in_editor,
+}
 import ./samples {
   code, entry, entry_for, file_of, mutant, mutant_in, old_mutant, report_of, report_on,
 }
@@ -64,12 +69,6 @@ test "a report with no survivors" with scenarios {
   })
 }
 
-fn expect_refusal(arguments: Str, message: Str) {
-  outcome = run_command(arguments)
-  expect outcome.exit_code == 1 and outcome.stdout == ""
-  expect outcome.stderr.starts_with("survivors: {message}")
-}
-
 test "a file that can't be used is named" with scenarios {
   with_tool(() => {
     write_file("empty", "")
@@ -81,10 +80,6 @@ test "a file that can't be used is named" with scenarios {
     expect run_command("report").exit_code == 2
   })
 }
-
-const question = "Verdict? [e]quivalent, [k]illable, [s]kip, [n]ote, [v]iew again, [q]uit\n"
-
-fn saved() -> Ledger { Ledger.decode(read_file("verdicts") else return Ledger()) }
 
 test "a whole review" with scenarios {
   with_tool(() => {
@@ -189,10 +184,7 @@ test "a wrong answer that's typed on a terminal is asked again" with scenarios {
       has_piped_output: is_logged,
       has_terminal: true,
     )
-    for line in ["", "kilable\n", "k\n", "q\n"] {
-      session.type_text(line)
-      _ = session.wait_for_exit(1s)
-    }
+    for line in ["", "kilable\n", "k\n", "q\n"] { answer(session, line) }
 
     expect session.exit_code() == 0 and saved().verdicts.values() == [:killable]
   })
@@ -257,10 +249,6 @@ fn write_reports() {
 }
 
 const heading = "Operator        Equivalent  Killable  Skipped  Left  Estimate\n"
-
-fn changed(file: Str) -> Text {
-  "survivors: {file} has changed, so its earlier verdicts don't apply\n"
-}
 
 test "a verdict doesn't pass to another function that takes its line" with scenarios {
   with_tool(() => {
@@ -349,7 +337,7 @@ test "whatever fails, an old verdict is either tied or left as it was" with scen
 test "an old file that's put back during a session isn't judged again" with scenarios {
   with_tool(() => {
     session = start_command("report verdicts")
-    expect becomes_true(1s, () => session.stdout().contains(question))
+    wait_for_questions(session, 1)
     verdicts = Map.of_pairs([(old_mutant(1), Verdict.killable)])
     write_file("verdicts", json.encode(LedgerV1 { verdicts, notes: Map() }))
     session.type_text("e\nq\n")
@@ -601,7 +589,7 @@ test "a verdict that's carried during a review stands, and so does one given bef
     judge_and_move()
     session = start_command("report verdicts")
     session.type_text("k\n")
-    expect becomes_true(1s, () => session.stdout().count(question) == 2)
+    wait_for_questions(session, 2)
     expect run_command("report verdicts --carry").stdout.contains("Carried 2 verdicts")
     session.type_text("k\n")
     expect session.wait_for_exit(1s) == 0 and session.stdout().contains("already said equivalent")
@@ -838,11 +826,10 @@ test "a note that's imported while mine is in the editor is kept too" with scena
   var theirs = Ledger()
   theirs.revise_note(mutant(1, "Math"), code(), "", "theirs")
   with_tool(() => {
-    Exec.register("sh", editor())
     write_file("other", theirs.encode())
     session = start_note("mine")
     expect run_command("report verdicts --import other").stdout.contains("0 verdicts and 1 note.")
-    expect becomes_true(2m, () => session.stdout().contains("Saved the note."))
+    wait_for_saved_note(session)
     expect run_command("report verdicts --import other").stdout.contains("0 verdicts and 0 notes.")
     expect run_command("report other --import verdicts").stdout.contains("0 verdicts and 1 note.")
     expect run_command("report {each("verdicts", "other")} --status").stdout
@@ -864,8 +851,6 @@ fn write_notes(file: Str, notes: [Str]) {
     report_of(List.filled_by(notes.size, at => entry(at + 1, "Math")), notes.size),
   )
 }
-
-fn notes_in(file: Str) -> List<Text> { Ledger.decode(read_file(file) else "").notes.values() }
 
 test "an imported note arrives whole, unless I have it with other line ends" with scenarios {
   mine = "With count = 1:\n\nSame result."
@@ -1019,7 +1004,7 @@ test "a verdict is on the disk before the next question" with scenarios {
   with_tool(() => {
     session = start_command("report verdicts")
     session.type_text("k\n")
-    expect becomes_true(1s, () => session.stdout().count(question) == 2)
+    wait_for_questions(session, 2)
     session.signal(:kill)
     expect saved().verdicts.get(mutant(1, "Math")) == :killable
   })
@@ -1036,7 +1021,7 @@ test "whatever fails, a verdict is saved whole or not at all" with scenarios {
 test "two sessions at once lose nothing, and give no mutant two verdicts" with scenarios {
   with_tool(() => {
     (first, second) = (start_command("report verdicts"), start_command("report verdicts"))
-    expect becomes_true(1s, () => [first, second].all(each => each.stdout().contains(question)))
+    for session in [first, second] { wait_for_questions(session, 1) }
     first.type_text("e\ne\ne\n")
     second.type_text("k\nk\nk\n")
     expect first.wait_for_exit(1m) == 0 and second.wait_for_exit(1m) == 0
@@ -1067,7 +1052,7 @@ test "whatever fails in two sessions, a verdict that was called saved is kept" w
 test "a file that's damaged during a session isn't overwritten" with scenarios {
   with_tool(() => {
     session = start_command("report verdicts")
-    expect becomes_true(1s, () => session.stdout().contains(question))
+    wait_for_questions(session, 1)
     write_file("verdicts", "<<<<<<<")
     session.type_text("e\n")
     expect session.wait_for_exit(1s) == 1 and not session.stdout().contains("Saved")
@@ -1075,17 +1060,11 @@ test "a file that's damaged during a session isn't overwritten" with scenarios {
   })
 }
 
-fn remove_verdicts() {
-  scenarios.main_host()
-    .edit_disk(disk => disk.files.retain((name, _) => not name.ends_with("verdicts")))
-  expect read_file("verdicts") is none
-}
-
 test "a file that's removed during a session gets its verdicts back" with scenarios {
   with_tool(() => {
     session = start_command("report verdicts")
     session.type_text("k\n")
-    expect becomes_true(1s, () => session.stdout().count(question) == 2)
+    wait_for_questions(session, 2)
     remove_verdicts()
     session.type_text("e\nq\n")
     expect session.wait_for_exit(1s) == 0
@@ -1122,26 +1101,10 @@ test "a verdicts file that can't be trusted is left as it is" with scenarios {
   })
 }
 
-fn pager(exit_code: Int = 0) -> Script { Script { steps: [:read_to_end], code: exit_code } }
-
-fn start_on_terminal() -> HostProcess {
-  session = start_command("PAGER=pager report verdicts -C 0", has_terminal: true)
-  press(session, "", "Verdict on a.js:1:3 Math")
-  session
-}
-
-// Types the keys, and waits for the text to be printed after that.
-fn press(session: HostProcess, keys: Str, expected: Str) {
-  start = session.terminal_output().size
-  session.type_text(keys)
-  expect becomes_true(1s, () => session.terminal_output()[start..].contains(expected))
-}
-
 test "on a terminal, the change is in the pager and the verdict comes from a menu" with scenarios {
   with_tool(() => {
     verdict = each(Verdict.all)
-    Exec.register("sh", pager())
-    session = start_on_terminal()
+    session = start_at_menu()
     expect Exec.stdin_of(0) == "a.js:1:3 Math\n\n1 - a + b\n  + a - b\n      ^\n\n"
     press(session, "{verdict.name}\r", "Saved as {verdict.name}.")
     expect saved().verdicts.values() == [verdict]
@@ -1170,16 +1133,14 @@ test "a verdict is picked by its first letters, or by the arrows" with scenarios
       ("il\u{1b}[1;5Dk", :killable),
     )
 
-    Exec.register("sh", pager())
-    press(start_on_terminal(), keys + each("\r", "\n"), "Saved as {verdict.name}.")
+    press(start_at_menu(), keys + each("\r", "\n"), "Saved as {verdict.name}.")
     expect saved().verdicts.values() == [verdict]
   })
 }
 
 test "the menu takes a capital" with scenarios {
   with_tool(() => {
-    Exec.register("sh", pager())
-    press(start_on_terminal(), "K\r", "Saved as killable.")
+    press(start_at_menu(), "K\r", "Saved as killable.")
     expect saved().verdicts.values() == [:killable]
   })
 }
@@ -1202,7 +1163,7 @@ table Stroke   | small: Str                 | capital: Str {
 // Returns the verdicts that the keys give, and whether they end the session.
 fn outcome_of(keys: Str) -> (List<Verdict>, Bool) {
   write_file("verdicts", Ledger().encode())
-  session = start_on_terminal()
+  session = start_at_menu()
   session.type_text("{keys}\r")
   has_ended = session.wait_for_exit(1s) is not none
   session.signal(:kill)
@@ -1212,7 +1173,6 @@ fn outcome_of(keys: Str) -> (List<Verdict>, Bool) {
 test "the menu does with capitals what it does with small letters" (strokes: [Stroke?; 3])
     with scenarios {
   with_tool(() => {
-    Exec.register("sh", pager())
     expect outcome_of(strokes.filter_map(stroke => stroke?.capital).join(""))
       == outcome_of(strokes.filter_map(stroke => stroke?.small).join(""))
   })
@@ -1220,11 +1180,10 @@ test "the menu does with capitals what it does with small letters" (strokes: [St
 
 test "the first letters of the other choices give no verdict" with scenarios {
   with_tool(() => {
-    Exec.register("sh", pager())
     (keys, expected, pages) =
       each(("n", "set VISUAL or EDITOR", 1), ("v", "view again", 2), ("q", "Estimate", 1))
 
-    session = start_on_terminal()
+    session = start_at_menu()
     press(session, "{keys}\r", expected)
     _ = session.wait_for_exit(1s)
     expect Exec.calls.size == pages and saved() == Ledger()
@@ -1233,8 +1192,7 @@ test "the first letters of the other choices give no verdict" with scenarios {
 
 test "keys that only land on a verdict save nothing, and the menu asks again" with scenarios {
   with_tool(() => {
-    Exec.register("sh", pager())
-    session = start_on_terminal()
+    session = start_at_menu()
     keys = each("qn", "QN", "b", "B", "p", "é", " ", "k{backspace}", "q{down}", page_up)
     press(session, "{keys}\r", "Nothing was saved.")
     expect saved() == Ledger()
@@ -1245,15 +1203,13 @@ test "keys that only land on a verdict save nothing, and the menu asks again" wi
 
 test "two letters give a verdict only if they start its name" with scenarios {
   with_tool(() => {
-    Exec.register("sh", pager())
     letters = "eqksniv "
     for first in letters.chars {
       for second in letters.chars {
         typed = "{first}{second}"
         write_file("verdicts", Ledger().encode())
-        session = start_on_terminal()
-        session.type_text("{typed}\r")
-        _ = session.wait_for_exit(1s)
+        session = start_at_menu()
+        answer(session, "{typed}\r")
         session.signal(:kill)
         expect saved().verdicts.values() == Verdict.all.filter(
           each => not typed.is_blank() and each.name.starts_with(typed.trim())
@@ -1265,8 +1221,7 @@ test "two letters give a verdict only if they start its name" with scenarios {
 
 test "an answer that's given twice doesn't judge the next mutant too" with scenarios {
   with_tool(() => {
-    Exec.register("sh", pager())
-    session = start_on_terminal()
+    session = start_at_menu()
     press(session, "k\rk\r", "Verdict on a.js:3:3 Logic")
     _ = session.wait_for_exit(1s)
     expect saved().verdicts.keys() == [mutant(1, "Math")]
@@ -1284,17 +1239,14 @@ table Key | sent: Str {
 test "what's typed before a question doesn't answer it" (early: [Key; 4], is_dumb: Bool)
     with scenarios {
   with_tool(() => {
-    Exec.register("sh", Script { steps: [:read_to_end, :sleep(500ms)] })
     kind = if is_dumb { "dumb" } else { "xterm" }
-    session = start_command("TERM={kind} PAGER=pager report verdicts", has_terminal: true)
+    session = start_with_pager("TERM={kind} report verdicts", pause: 500ms)
     keys = early.map(key => copy key.sent).join("") + "\r"
 
     // First while it's starting or paging, and then right after a real answer.
-    session.type_text(keys)
-    _ = session.wait_for_exit(1s)
+    answer(session, keys)
     expect saved() == Ledger()
-    session.type_text("s\r{keys}")
-    _ = session.wait_for_exit(1s)
+    answer(session, "s\r{keys}")
     expect saved().verdicts.values() == [:skip]
     press(session, "k\r", "Saved as killable.")
   })
@@ -1305,10 +1257,8 @@ test "the end of a word that was begun early isn't taken for an answer" with sce
     session =
       start_command("TERM={each("xterm", "dumb")} PAGER= report verdicts", has_terminal: true)
     press(session, "", "Verdict")
-    session.type_text("s\r{each("not", "killabl")}")
-    _ = session.wait_for_exit(1s)
-    session.type_text("e\r")
-    _ = session.wait_for_exit(1s)
+    answer(session, "s\r{each("not", "killabl")}")
+    answer(session, "e\r")
     expect not saved().verdicts.values().has(:equivalent)
     press(session, "k\r", "Saved as killable.")
   })
@@ -1316,8 +1266,7 @@ test "the end of a word that was begun early isn't taken for an answer" with sce
 
 test "an input that ends before the question is a quit" with scenarios {
   with_tool(() => {
-    Exec.register("sh", Script { steps: [:read_to_end, :sleep(500ms)] })
-    session = start_command("PAGER=pager report verdicts", has_terminal: true)
+    session = start_with_pager("report verdicts", pause: 500ms)
     session.type_text(each("", "k", "k\r"))
     session.close_input()
     expect session.wait_for_exit(1m) == 0 and saved() == Ledger()
@@ -1360,10 +1309,9 @@ test "however the streams are connected, a question comes after its change" with
 
 test "a report's control characters are shown the same way everywhere" with scenarios {
   with_tool(() => {
-    Exec.register("sh", pager())
     shown = "a    b\u{fffd}c\u{fffd}[2J"
     write_file("report", report_of([entry(1, "a\tb\nc\u{1b}[2J")]))
-    session = start_command("PAGER=pager report verdicts", has_terminal: true)
+    session = start_with_pager("report verdicts")
     press(session, "", "Verdict on a.js:1:3 {shown}")
     expect Exec.stdin_of(0).starts_with("a.js:1:3 {shown}\n")
     press(session, "k\r", "{shown} is now at")
@@ -1375,8 +1323,7 @@ test "a report's control characters are shown the same way everywhere" with scen
 
 test "a stray Enter only shows the mutant again" with scenarios {
   with_tool(() => {
-    Exec.register("sh", pager())
-    session = start_on_terminal()
+    session = start_at_menu()
     session.type_text("\r")
     expect becomes_true(1s, () => Exec.calls.size == 2)
     expect saved() == Ledger()
@@ -1385,8 +1332,7 @@ test "a stray Enter only shows the mutant again" with scenarios {
 
 test "Esc, Ctrl-C and the menu's quit all end the session" with scenarios {
   with_tool(() => {
-    Exec.register("sh", pager())
-    session = start_on_terminal()
+    session = start_at_menu()
     press(session, each("\u{1b}", "\u{3}", "quit\r"), "Estimate")
     expect session.wait_for_exit(1s) == 0 and saved() == Ledger()
   })
@@ -1394,8 +1340,7 @@ test "Esc, Ctrl-C and the menu's quit all end the session" with scenarios {
 
 test "if the pager fails, the change is printed" with scenarios {
   with_tool(() => {
-    Exec.register("sh", pager(exit_code: 127))
-    expect start_on_terminal().terminal_output().contains("+ a - b")
+    expect start_at_menu(pager_exit_code: 127).terminal_output().contains("+ a - b")
   })
 }
 
@@ -1409,26 +1354,10 @@ test "without a working editor, the review goes on" with scenarios {
   })
 }
 
-fn editor() -> Script { Script { steps: [:sleep(1m)] } }
-
-fn drafts() -> List<Text> {
-  scenarios.main_host().edit_disk(disk => disk.files.keys().filter(name => name.ends_with(".md")))
-}
-
-// Starts a session that's in the editor, where the reviewer has written `text` and will soon exit.
-fn start_note(text: [u8]) -> HostProcess {
-  (earlier, session) = (drafts(), start_command("EDITOR=editor report verdicts"))
-  session.type_text("n\n")
-  _ = session.wait_for_exit(1s)
-  write_file(drafts().first_where(name => not earlier.has(name)) else panic("no draft"), text)
-  session
-}
-
 test "a note that starts with indented code keeps its shape" with scenarios {
   with_tool(() => {
-    Exec.register("sh", editor())
     session = start_note("    a = 1\n    b = 0\n")
-    expect becomes_true(2m, () => session.stdout().contains("Saved the note."))
+    wait_for_saved_note(session)
     expect saved().note(mutant(1, "Math")) == "    a = 1\n    b = 0"
   })
 }
@@ -1437,9 +1366,8 @@ const not_utf8 = "survivors: characters were lost, since notes must be saved as 
 
 test "a note that isn't UTF-8 is saved, and I'm told that characters were lost" with scenarios {
   with_tool(() => {
-    Exec.register("sh", editor())
     session = start_note(concat(["caf", [0xe9], "\n"]))
-    expect becomes_true(2m, () => session.stdout().contains("Saved the note."))
+    wait_for_saved_note(session)
     expect saved().note(mutant(1, "Math")) == "caf\u{fffd}"
     expect session.stderr() == not_utf8
   })
@@ -1465,7 +1393,6 @@ test "I'm warned just when an edit leaves more U+FFFD, whatever else the note ha
     letters.map(drawn => drawn.filter_map(letter => letter)) else panic("there are two")
   (opened, edited) = (read_as_note(had), read_as_note(typed))
   with_tool(() => {
-    Exec.register("sh", editor())
     write_notes("verdicts", [opened])
     session = start_note(typed.flat_map(letter => copy letter.bytes))
     if is_changed_meanwhile { write_notes("verdicts", ["theirs \u{fffd}"]) }
@@ -1487,12 +1414,11 @@ table Piece | written: Str {
 test "notes are saved as they were written, but for blanks at the end" (pieces: [Piece; 3])
     with scenarios {
   with_tool(() => {
-    Exec.register("sh", editor())
     start = pieces.map(piece => copy piece.written).join("")
     first = start_note("{start}mine\n \n")
     _ = first.wait_for_exit(10s)
     second = start_note("{start}theirs\n")
-    expect becomes_true(2m, () => second.stdout().contains("Saved the note."))
+    wait_for_saved_note(second)
     expect saved().note(mutant(1, "Math")) == "{start}mine\n\n{start}theirs"
   })
 }
@@ -1501,14 +1427,12 @@ test "whenever the file is removed, a session goes on as if it hadn't been" (
   steps: [(Verdict, Bool); 3],
 ) with scenarios {
   with_tool(() => {
-    Exec.register("sh", editor())
     session = start_note("mine")
     if each(false, true) { remove_verdicts() }
-    expect becomes_true(2m, () => session.stdout().contains("Saved the note."))
+    wait_for_saved_note(session)
     for (verdict, is_removed) in steps {
       if is_removed { remove_verdicts() }
-      session.type_text("{verdict.name}\n")
-      _ = session.wait_for_exit(1s)
+      answer(session, "{verdict.name}\n")
     }
 
     expect session.exit_code() == 0
@@ -1519,9 +1443,8 @@ test "whenever the file is removed, a session goes on as if it hadn't been" (
 
 test "a note and a verdict that were called saved survive a power cut" with scenarios {
   with_tool(() => {
-    Exec.register("sh", editor())
     session = start_note("Is b ever 0?\n")
-    expect becomes_true(2m, () => session.stdout().contains("Saved the note."))
+    wait_for_saved_note(session)
     is_judged = each(false, true)
     if is_judged {
       session.type_text("k\n")
@@ -1537,7 +1460,6 @@ test "a note and a verdict that were called saved survive a power cut" with scen
 
 test "two notes on one mutant are both kept, and so is a verdict given meanwhile" with scenarios {
   with_tool(() => {
-    Exec.register("sh", editor())
     (first, second) = (start_note("mine"), start_note("theirs"))
     _ = run_command("report verdicts", input: "s\n")
     for session in [first, second] { session.type_text("e\nq\n") }
@@ -1553,7 +1475,6 @@ test "two notes on one mutant are both kept, and so is a verdict given meanwhile
 
 test "whatever fails in two sessions, a note that was called saved is kept" with scenarios {
   with_tool(() => {
-    Exec.register("sh", editor())
     sessions = [("mine", start_note("mine")), ("theirs", start_note("theirs"))]
     simulate(() => {
       for (_, session) in sessions { session.type_text("k\nq\n") }
@@ -1576,12 +1497,6 @@ fn lost_note(title: Str, lines: [Str]) -> Text {
     + lines.map(line => "  | {line}\n").join("")
 }
 
-// Gives an answer for each line, and lets the session deal with them.
-fn answer(session: HostProcess, lines: Str) {
-  session.type_text(lines)
-  _ = session.wait_for_exit(1s)
-}
-
 test "verdicts that went with a replaced file are named, and aren't restored" with scenarios {
   with_tool(() => {
     session = start_command("report verdicts")
@@ -1596,9 +1511,8 @@ test "verdicts that went with a replaced file are named, and aren't restored" wi
 
 test "a verdict and a note that went with a removed file are named" with scenarios {
   with_tool(() => {
-    Exec.register("sh", editor())
     session = start_note("Is b ever 0?\n\nAsk Ann.\n")
-    expect becomes_true(2m, () => session.stdout().contains("Saved the note."))
+    wait_for_saved_note(session)
     answer(session, "k\n")
     remove_verdicts()
     answer(session, "q\n")
@@ -1622,10 +1536,9 @@ test "a lost verdict is named even if its mutant has been given another" with sc
 
 test "lost work can't send commands to the terminal" with scenarios {
   with_tool(() => {
-    Exec.register("sh", editor())
     write_file("report", report_of([entry(1, "a\n\u{1b}[31m"), entry(2, "Math")]))
     session = start_note("\u{1b}[8mhidden")
-    expect becomes_true(2m, () => session.stdout().contains("Saved the note."))
+    wait_for_saved_note(session)
     answer(session, "k\n")
     remove_verdicts()
     answer(session, "q\n")
@@ -1682,8 +1595,7 @@ test "however a review ends, it names just the saved work that the file lacks" (
   ending: Ending,
 ) with scenarios {
   with_tool(() => {
-    Exec.register("sh", editor())
-    session = start_command("EDITOR=editor report verdicts")
+    session = start_with_editor()
     var notes = Map<Mutant, Text>()
     answer(session, "")
     for event in events {
@@ -1691,8 +1603,7 @@ test "however a review ends, it names just the saved work that the file lacks" (
       match event {
         :judge(verdict) => answer(session, "{verdict.name}\n")
         :write(draft) => {
-          answer(session, "n\n")
-          write_file(drafts().first() else panic("no draft"), draft.text)
+          write_in_editor(session, draft.text)
           _ = session.wait_for_exit(2m)
           noted = last_shown(session.stdout())
           if session.stdout().ends_with("Saved the note.\n{question}") {
@@ -1858,7 +1769,6 @@ test "verdicts and notes apply to the text that was judged, and to no other" (
   runs: [Run; 4],
 ) with scenarios {
   with_tool(() => {
-    Exec.register("sh", editor())
     var model = if old_entries is some(entries) { write_old_file(entries) } else { Model {} }
     for at, run in runs {
       survivors = run.write_report()
