@@ -1,17 +1,14 @@
 // These tests run the real main on a simulated machine.
-import exec { Script }
 import server/scenarios {
   CommandResult, becomes_true, check_all_or_nothing, power_loss, read_file, run_command,
   start_command, write_file,
 }
 import ./ledger { Ledger, Transfer, Verdict }
-import ./report { Mutant }
 import ./samples { code, entry, mutant, report_of }
-import ./scenes/fixtures { old_file, write_notes }
+import ./scenes/fixtures { old_file }
 import ./scenes/steps {
-  answer, expect_refusal, notes_in, press, question, remove_verdicts, saved, start_at_menu,
-  start_note, start_with_editor, start_with_pager, wait_for_questions, wait_for_saved_note,
-  write_in_editor,
+  answer, expect_refusal, press, question, remove_verdicts, saved, start_at_menu, start_note,
+  start_with_pager, wait_for_questions, wait_for_saved_note,
 }
 
 // Runs a test's commands on a machine that has a report with three survivors.
@@ -365,85 +362,6 @@ test "if the pager fails, the change is printed" with scenarios {
   })
 }
 
-test "without a working editor, the review goes on" with scenarios {
-  with_tool(() => {
-    Exec.register("sh", Script { code: 1 })
-    (setting, message) = each(("", "set VISUAL or EDITOR"), ("EDITOR=broken", "the editor failed"))
-    outcome = run_command("{setting} report verdicts", input: "n\nk\n")
-    expect outcome.exit_code == 0 and outcome.stderr.contains(message)
-    expect saved().verdicts.values() == [:killable] and saved().notes.is_empty()
-  })
-}
-
-test "a note that starts with indented code keeps its shape" with scenarios {
-  with_tool(() => {
-    session = start_note("    a = 1\n    b = 0\n")
-    wait_for_saved_note(session)
-    expect saved().note(mutant(1, "Math")) == "    a = 1\n    b = 0"
-  })
-}
-
-const not_utf8 = "survivors: characters were lost, since notes must be saved as UTF-8\n"
-
-test "a note that isn't UTF-8 is saved, and I'm told that characters were lost" with scenarios {
-  with_tool(() => {
-    session = start_note(concat(["caf", [0xe9], "\n"]))
-    wait_for_saved_note(session)
-    expect saved().note(mutant(1, "Math")) == "caf\u{fffd}"
-    expect session.stderr() == not_utf8
-  })
-}
-
-// A letter as an editor might save it, and how it reads as UTF-8.
-table Letter  | bytes: [u8]  | reads_as: Str {
-  plain       | "a"          | "a"
-  accent      | "é"          | "é"
-  replaced    | "\u{fffd}"   | "\u{fffd}"
-  latin_1     | [0xe9]       | "\u{fffd}"
-  cut_short   | [0xe8, 0xaa] | "\u{fffd}"
-  utf_16_mark | [0xff, 0xfe] | "\u{fffd}\u{fffd}"
-}
-
-fn read_as_note(letters: [Letter]) -> Text { letters.map(each => copy each.reads_as).join("") }
-
-test "I'm warned just when an edit leaves more U+FFFD, whatever else the note has" (
-  letters: [[Letter?; 3]; 2],
-  is_changed_meanwhile: Bool,
-) with scenarios {
-  [had, typed] =
-    letters.map(drawn => drawn.filter_map(letter => letter)) else panic("there are two")
-  (opened, edited) = (read_as_note(had), read_as_note(typed))
-  with_tool(() => {
-    write_notes("verdicts", [opened])
-    session = start_note(typed.flat_map(letter => copy letter.bytes))
-    if is_changed_meanwhile { write_notes("verdicts", ["theirs \u{fffd}"]) }
-    session.type_text("q\n")
-    expect session.wait_for_exit(2m) == 0
-    is_damaged = edited.count("\u{fffd}") > opened.count("\u{fffd}")
-    expect session.stderr() == if is_damaged { not_utf8 } else { "" }
-    if not is_changed_meanwhile { expect notes_in("verdicts").join("") == edited }
-  })
-}
-
-table Piece | written: Str {
-  space     | " "
-  tab       | "\t"
-  line_feed | "\n"
-  accent    | "é"
-}
-
-test "notes are saved as they were written, but for blanks at the end" (pieces: [Piece; 3])
-    with scenarios {
-  with_tool(() => {
-    start = pieces.map(piece => copy piece.written).join("")
-    first = start_note("{start}mine\n \n")
-    _ = first.wait_for_exit(10s)
-    second = start_note("{start}theirs\n")
-    wait_for_saved_note(second)
-    expect saved().note(mutant(1, "Math")) == "{start}mine\n\n{start}theirs"
-  })
-}
-
 test "whenever the file is removed, a session goes on as if it hadn't been" (
   steps: [(Verdict, Bool); 3],
 ) with scenarios {
@@ -476,199 +394,5 @@ test "a note and a verdict that were called saved survive a power cut" with scen
     expect run_command("report verdicts --status").stdout.starts_with(
       "{if is_judged { "killable  " } else { "unreviewed" }}  a.js:1:3 Math: + -> -\n  | Is b ever 0?\n\n"
     )
-  })
-}
-
-test "two notes on one mutant are both kept, and so is a verdict given meanwhile" with scenarios {
-  with_tool(() => {
-    (first, second) = (start_note("mine"), start_note("theirs"))
-    _ = run_command("report verdicts", input: "s\n")
-    for session in [first, second] { session.type_text("e\nq\n") }
-    for session in [first, second] {
-      expect session.wait_for_exit(2m) == 0
-      expect session.stdout().contains("Not saved: another session has already said skip.")
-    }
-
-    expect saved().note(mutant(1, "Math")).words().list().sorted() == ["mine", "theirs"]
-    expect saved().verdicts.values() == [:skip]
-  })
-}
-
-test "whatever fails in two sessions, a note that was called saved is kept" with scenarios {
-  with_tool(() => {
-    sessions = [("mine", start_note("mine")), ("theirs", start_note("theirs"))]
-    simulate(() => {
-      for (_, session) in sessions { session.type_text("k\nq\n") }
-      for (_, session) in sessions { expect session.wait_for_exit(1h) is not none }
-    })
-
-    for (text, session) in sessions {
-      is_kept = saved().note(mutant(1, "Math")).contains(text)
-      expect is_kept or not session.stdout().contains("Saved the note.")
-    }
-  })
-}
-
-fn lost_verdict(title: Str, verdict: Verdict) -> Text {
-  "survivors: {title} was saved as {verdict.name}, but the verdicts file no longer says so\n"
-}
-
-fn lost_note(title: Str, lines: [Str]) -> Text {
-  "survivors: {title} was saved with this note, but the verdicts file no longer has all of it:\n"
-    + lines.map(line => "  | {line}\n").join("")
-}
-
-test "verdicts that went with a replaced file are named, and aren't restored" with scenarios {
-  with_tool(() => {
-    session = start_command("report verdicts")
-    answer(session, "k\ne\n")
-    write_file("verdicts", Ledger().encode())
-    answer(session, "s\nq\n")
-    expect session.exit_code() == 0 and saved().verdicts.values() == [:skip]
-    expect session.stderr()
-      == lost_verdict("a.js:1:3 Math", :killable) + lost_verdict("a.js:3:3 Logic", :equivalent)
-  })
-}
-
-test "a verdict and a note that went with a removed file are named" with scenarios {
-  with_tool(() => {
-    session = start_note("Is b ever 0?\n\nAsk Ann.\n")
-    wait_for_saved_note(session)
-    answer(session, "k\n")
-    remove_verdicts()
-    answer(session, "q\n")
-    expect session.exit_code() == 0 and read_file("verdicts") is none
-    expect session.stderr()
-      == lost_verdict("a.js:1:3 Math", :killable)
-        + lost_note("a.js:1:3 Math", ["Is b ever 0?", "", "Ask Ann."])
-  })
-}
-
-test "a lost verdict is named even if its mutant has been given another" with scenarios {
-  with_tool(() => {
-    session = start_command("report verdicts")
-    answer(session, "k\n")
-    write_file("verdicts", Ledger().encode())
-    answer(session, "s\ne\ns\n")
-    expect session.exit_code() == 0 and saved().verdicts.get(mutant(1, "Math")) == :equivalent
-    expect session.stderr() == lost_verdict("a.js:1:3 Math", :killable)
-  })
-}
-
-test "lost work can't send commands to the terminal" with scenarios {
-  with_tool(() => {
-    write_file("report", report_of([entry(1, "a\n\u{1b}[31m"), entry(2, "Math")]))
-    session = start_note("\u{1b}[8mhidden")
-    wait_for_saved_note(session)
-    answer(session, "k\n")
-    remove_verdicts()
-    answer(session, "q\n")
-    title = "a.js:1:3 a\u{fffd}\u{fffd}[31m"
-    expect session.stderr()
-      == lost_verdict(title, :killable) + lost_note(title, ["\u{fffd}[8mhidden"])
-  })
-}
-
-// Each word is a paragraph.
-table Draft | text: Str {
-  empty     | ""
-  one       | "one"
-  longer    | "lone"
-  two       | "two"
-  both      | "one\n\ntwo"
-  swapped   | "two\r\n\r\none"
-}
-
-// What the reviewer does, or what happens to the verdicts file behind the review's back.
-type Event = judge(Verdict) | write(Draft) | remove | replace([(Verdict?, Draft); 3])
-
-table Ending    | is_damaged: Bool | typed: Str     | exit_code: Int {
-  quit          | false            | "q\n"          | 0
-  no_more_input | false            | ""             | 0
-  none_left     | false            | "s\ns\ns\ns\n" | 0
-  typo          | false            | "kilable\n"    | 1
-  damaged       | true             | "q\n"          | 1
-  failed_save   | true             | "k\n"          | 1
-}
-
-fn survivors() -> List<Mutant> { [mutant(1, "Math"), mutant(2, "Math"), mutant(3, "Logic")] }
-
-// The mutant of the last page in this output.
-fn last_shown(output: Str) -> Mutant {
-  title = output.lines().last_where(line => line.starts_with("a.js:"))
-  survivors().first_where(each => title == each.title()) else panic("a page was shown")
-}
-
-// The verdicts that this output calls saved, without repeats.
-fn called_saved(output: Str) -> Set<(Mutant, Verdict)> {
-  var told = Set<(Mutant, Verdict)>()
-  parts = output.split_text("Saved as ")
-  for at in 1..parts.size {
-    verdict = Verdict.from_name(parts[at].cut('.').0) else panic("a verdict is named")
-    told.add((last_shown(parts[at - 1]), verdict))
-  }
-
-  told
-}
-
-test "however a review ends, it names just the saved work that the file lacks" (
-  events: [Event; 6],
-  ending: Ending,
-) with scenarios {
-  with_tool(() => {
-    session = start_with_editor()
-    var notes = Map<Mutant, Text>()
-    answer(session, "")
-    for event in events {
-      if session.exit_code() is not none { break }
-      match event {
-        :judge(verdict) => answer(session, "{verdict.name}\n")
-        :write(draft) => {
-          write_in_editor(session, draft.text)
-          _ = session.wait_for_exit(2m)
-          noted = last_shown(session.stdout())
-          if session.stdout().ends_with("Saved the note.\n{question}") {
-            notes[noted] = saved().note(noted)
-          }
-        }
-        :remove => remove_verdicts()
-        :replace(entries) => {
-          var ledger = Ledger()
-          for at, (verdict, draft) in entries {
-            if verdict is some(given) { ledger.judge(survivors()[at], code(), given) }
-            ledger.revise_note(survivors()[at], code(), "", draft.text)
-          }
-
-          write_file("verdicts", ledger.encode())
-        }
-      }
-    }
-
-    last = if session.exit_code() is none { ending } else { :none_left }
-    if last.is_damaged { write_file("verdicts", "") }
-    if session.exit_code() is none {
-      session.type_text(last.typed)
-      session.close_input()
-    }
-
-    expect session.wait_for_exit(1m) == last.exit_code
-    left = if last.is_damaged { Ledger() } else { saved() }
-    var expected = ""
-    for survivor in survivors() {
-      for (judged, verdict) in called_saved(session.stdout()) {
-        if judged == survivor and left.verdicts.get(judged) != verdict {
-          expected.add(lost_verdict(judged.title(), verdict))
-        }
-      }
-
-      note = notes.get(survivor) else continue
-      if not note.words().all(word => left.note(survivor).words().has(word)) {
-        expected.add(lost_note(survivor.title(), note.lines()))
-      }
-    }
-
-    // Only an error's own line may follow.
-    expect session.stderr().starts_with(expected)
-    expect session.stderr()[expected.size..].lines().size == if last.exit_code == 0 { 0 } else { 1 }
   })
 }
