@@ -1,0 +1,100 @@
+// What a review and --status print.
+import server/scenarios { CommandResult, read_file, run_command, write_file }
+import ../ledger { Ledger, Transfer, Verdict }
+import ../main { with_tool }
+import ../samples { code, entry, mutant, report_of }
+import ./steps { press, question, start_at_menu, start_with_pager }
+
+with scenarios
+
+test "a whole review" {
+  with_tool(() => {
+    expect run_command("report verdicts -C 0", input: "e\n Killable \nskip\n") == CommandResult {
+      stdout: "Reviewed 0 of 3 survivors.\n\n"
+        + "a.js:1:3 Math\n\n1 - a + b\n  + a - b\n      ^\n\n{question}"
+        + "Saved as equivalent. Math is now at 66.7%. Reviewed 1 of 3 survivors.\n\n"
+        + "a.js:3:3 Logic\n\n3 - a + b\n  + a - b\n      ^\n\n{question}"
+        + "Saved as killable. Logic is now at 33.3%. Reviewed 2 of 3 survivors.\n\n"
+        + "a.js:2:3 Math\n\n2 - a + b\n  + a - b\n      ^\n\n{question}"
+        + "Saved as skip. Math is now at 66.7%. Reviewed 3 of 3 survivors.\n\n"
+        + "Operator  Equivalent  Killable  Skipped  Left  Estimate\n"
+        + "Logic              0         1        0     0     33.3%\n"
+        + "Math               1         0        1     0     66.7%\n"
+        + "Reviewed 3 of 3 survivors.\n",
+    }
+
+    expect not run_command("report verdicts", input: "k\n").stdout.contains(question)
+  })
+}
+
+test "a report with no survivors" {
+  with_tool(() => {
+    write_file("report", report_of([entry(1, "Math", status: "Killed")]))
+    expect run_command("report verdicts")
+      == CommandResult { stdout: "The report has no survivors.\n" }
+  })
+}
+
+test "a report's control characters are shown the same way everywhere" {
+  with_tool(() => {
+    shown = "a    b\u{fffd}c\u{fffd}[2J"
+    write_file("report", report_of([entry(1, "a\tb\nc\u{1b}[2J")]))
+    session = start_with_pager("report verdicts")
+    press(session, "", "Verdict on a.js:1:3 {shown}")
+    expect Exec.stdin_of(0).starts_with("a.js:1:3 {shown}\n")
+    press(session, "k\r", "{shown} is now at")
+
+    // Once with its verdict, and once in the table.
+    expect run_command("report verdicts --status").stdout.count(shown) == 2
+  })
+}
+
+test "if the pager fails, the change is printed" {
+  with_tool(() => {
+    expect start_at_menu(pager_exit_code: 127).terminal_output().contains("+ a - b")
+  })
+}
+
+test "the status has the saved verdicts and notes, and the estimates" {
+  var ledger = Ledger()
+  ledger.judge(mutant(1, "Math"), code(), :equivalent)
+  ledger.judge(mutant(3, "Logic"), code(), :skip)
+  ledger.revise_note(mutant(2, "Math"), code(), "", "Is b ever 0?\nAsk Ann.")
+  with_tool(() => {
+    write_file("verdicts", ledger.encode())
+    expect run_command("report verdicts --status") == CommandResult {
+      stdout: """
+        equivalent  a.js:1:3 Math: + -> -
+        unreviewed  a.js:2:3 Math: + -> -
+          | Is b ever 0?
+          | Ask Ann.
+        skip        a.js:3:3 Logic: + -> -
+
+        Operator  Equivalent  Killable  Skipped  Left  Estimate
+        Logic              0         0        1     0     50.0%
+        Math               1         0        0     1     66.7%
+        Reviewed 2 of 3 survivors.
+
+        """,
+    }
+  })
+}
+
+test "the status marks a carried verdict, and still does after a review" {
+  (origin, survivor) = (mutant(2, "Math"), mutant(1, "Math"))
+  var ledger = Ledger()
+  ledger.receive(Transfer { origin, survivor, verdict: :killable, note: "Why?" }, code())
+  with_tool(() => {
+    write_file("verdicts", ledger.encode())
+    _ = run_command("report verdicts", input: "e\n")
+    expect run_command("report verdicts --status").stdout.starts_with(
+      "killable    a.js:1:3 Math: + -> - (carried)\n  | Why?\nequivalent  a.js:3:3 Logic: + -> -\n\n"
+    )
+  })
+}
+
+test "the status doesn't make a verdicts file" {
+  with_tool(() => {
+    expect run_command("report verdicts --status").exit_code == 0 and read_file("verdicts") is none
+  })
+}
