@@ -9,7 +9,8 @@ import ../report { Mutant }
 import ../samples { entry, entry_for, file_of, mutant_in, report_of, report_on }
 import ../source { Source }
 import ./fixtures {
-  heading, is_cached, judge_and_move, judged_file, old_file, returning_true, write_reports,
+  heading, is_cached, judge_and_move, judged_file, old_file, returning_true, sum_mutants, sums,
+  wide_heading, write_reports, write_survivors,
 }
 import ./steps { changed, expect_refusal, question, saved, wait_for_questions }
 
@@ -124,6 +125,35 @@ test "a carry passes over a skip, a judged survivor and code near an edit" {
         + "Saved as killable. ArithmeticOperator is now at 33.3%. Reviewed 3 of 6 survivors.\n\n"
         + "src/cart.js:15:10 EqualityOperator\n"
     )
+  })
+}
+
+test "a survivor that has a note keeps it, and gets just the verdict" {
+  above = "// Sums.\n"
+  (lapsed, survivors) = (sum_mutants(), sum_mutants(above))
+  var ledger = Ledger()
+  ledger.judge(lapsed.0, Source(sums), :equivalent)
+  ledger.revise_note(lapsed.0, Source(sums), "", "b is always 0.")
+  ledger.revise_note(lapsed.1, Source(sums), "", "Try d = 1.")
+  ledger.revise_note(survivors.0, Source(above + sums), "", "Check the callers.")
+  estimates = "\n{wide_heading}ArithmeticOperator           1         0        0     1     66.7%\n"
+    + "Reviewed 1 of 2 survivors.\n"
+
+  with_tool(() => {
+    write_survivors(above + sums, [survivors.0, survivors.1])
+    write_file("verdicts", ledger.encode())
+    expect run_command("report verdicts --carry") == CommandResult {
+      stdout: "equivalent  a.js:2:5 ArithmeticOperator, from a.js:1:5\n"
+        + "note        a.js:3:5 ArithmeticOperator, from a.js:2:5\n"
+        + "Carried 1 verdict and 1 note.\n{estimates}",
+    }
+
+    expect run_command("report verdicts --status") == CommandResult {
+      stdout: "equivalent  a.js:2:5 ArithmeticOperator: a + b -> a - b (carried)\n"
+        + "  | Check the callers.\n"
+        + "unreviewed  a.js:3:5 ArithmeticOperator: c + d -> c - d\n"
+        + "  | Try d = 1.\n{estimates}",
+    }
   })
 }
 

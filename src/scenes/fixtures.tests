@@ -71,3 +71,22 @@ pub fn write_notes(file: Str, notes: [Str]) {
     report_of(List.filled_by(notes.size, at => entry(at + 1, "Math")), notes.size),
   )
 }
+
+// The heading of estimates that have a row for ArithmeticOperator.
+pub const wide_heading = "Operator            Equivalent  Killable  Skipped  Left  Estimate\n"
+
+pub const sums = "x = a + b;\ny = c + d;\n"
+
+// The mutants of those two sums, in a file that has the lines `above` before them.
+pub fn sum_mutants(above: Str = "") -> (Mutant, Mutant) {
+  (text, line) = (above + sums, above.count("\n") + 1)
+  (
+    mutant_in("a.js", text, [line, 5, line, 10], "ArithmeticOperator", "a - b"),
+    mutant_in("a.js", text, [line + 1, 5, line + 1, 10], "ArithmeticOperator", "c - d"),
+  )
+}
+
+// Writes a report on a.js, in which these have survived.
+pub fn write_survivors(text: Str, survivors: [Mutant]) {
+  write_file("report", report_on([file_of("a.js", text, survivors.map(each => entry_for(each)))]))
+}

@@ -10,8 +10,8 @@ import ../report { Mutant }
 import ../samples { code, entry_for, file_of, mutant, mutant_in, old_mutant, report_on }
 import ../source { Excerpt, Source }
 import ./fixtures {
-  heading, is_admin, is_cached, judge_and_move, judged_file, old_file, returning_true, write_notes,
-  write_reports,
+  heading, is_admin, is_cached, judge_and_move, judged_file, old_file, returning_true, sum_mutants,
+  sums, wide_heading, write_notes, write_reports, write_survivors,
 }
 import ./steps { changed, expect_refusal, notes_in, saved, start_note, wait_for_saved_note }
 
@@ -51,8 +51,6 @@ fn write_two_files_report(is_later: Bool) {
     file_of("b.js", b_text, entries[4..]),
   ]))
 }
-
-const wide_heading = "Operator            Equivalent  Killable  Skipped  Left  Estimate\n"
 
 test "an import brings what I lack, with its marks, and brings it once" {
   mutants = two_files_mutants()
@@ -202,6 +200,33 @@ test "where the verdicts differ, mine stands, I'm told so, and the rest is impor
 
     expect run_command("report verdicts --import other")
       == CommandResult { stdout: "Imported 0 verdicts and 0 notes.\n{estimates}", stderr: warning }
+  })
+}
+
+test "my skip stands and gets their note, and my own file then brings nothing" {
+  (first, second) = sum_mutants()
+  var mine = Ledger(), theirs = Ledger()
+  mine.judge(first, Source(sums), :skip)
+  theirs.judge(first, Source(sums), :equivalent)
+  theirs.judge(second, Source(sums), :killable)
+  theirs.revise_note(first, Source(sums), "", "b is always 0.")
+  estimates = "\n{wide_heading}ArithmeticOperator           0         1        1     0     33.3%\n"
+    + "Reviewed 2 of 2 survivors.\n"
+
+  with_tool(() => {
+    write_survivors(sums, [first, second])
+    write_file("verdicts", mine.encode())
+    write_file("other", theirs.encode())
+    expect run_command("report verdicts --import other") == CommandResult {
+      stdout: "note        a.js:1:5 ArithmeticOperator\n"
+        + "killable    a.js:2:5 ArithmeticOperator\n"
+        + "Imported 1 verdict and 1 note.\n{estimates}",
+      stderr: "survivors: a.js:1:5 ArithmeticOperator stays skip, "
+        + "though the other file says equivalent\n",
+    }
+
+    expect run_command("report verdicts --import ./verdicts")
+      == CommandResult { stdout: "Imported 0 verdicts and 0 notes.\n{estimates}" }
   })
 }
 

@@ -1,11 +1,14 @@
 // What a review saves is kept, whatever happens to the machine or to the verdicts file.
 import server/scenarios {
-  becomes_true, check_all_or_nothing, power_loss, read_file, run_command, start_command, write_file,
+  CommandResult, becomes_true, check_all_or_nothing, power_loss, read_file, run_command,
+  start_command, write_file,
 }
-import ../ledger { Verdict }
+import ../ledger { Ledger, Verdict }
 import ../main { with_tool }
-import ../samples { code, entry, mutant, report_of }
-import ./fixtures { old_file }
+import ../report { Mutant }
+import ../samples { code, entry, mutant, mutant_in, report_of }
+import ../source { Source }
+import ./fixtures { old_file, sum_mutants, sums, write_survivors }
 import ./steps {
   answer, expect_refusal, question, remove_verdicts, saved, start_note, wait_for_questions,
   wait_for_saved_note,
@@ -111,6 +114,30 @@ test "a file that can't be used is named" {
     expect_refusal("report report", "report: invalid verdicts file: ")
     expect_refusal("report nowhere/verdicts", "couldn't save: nowhere/verdicts: ")
     expect run_command("report").exit_code == 2
+  })
+}
+
+test "a report with a survivor outside its source is refused" {
+  with_tool(() => {
+    write_survivors(sums, [mutant_in("a.js", sums, [1, 5, 1, 12], "ArithmeticOperator", "a - b")])
+    expect run_command("report verdicts", input: "k\n") == CommandResult {
+      exit_code: 1,
+      stderr: "survivors: report: invalid report: the survivor at a.js:1:5 isn't inside its source\n",
+    }
+  })
+}
+
+test "a file with two verdicts for one mutant is left as it is, and takes no answer" {
+  (first, second) = sum_mutants()
+  var ledger = Ledger()
+  ledger.judge(first, Source(sums), :killable)
+  ledger.judge(Mutant { ..first, operator: "Twin" }, Source(sums), :equivalent)
+  damaged = ledger.encode().replace("Twin", first.operator)
+  with_tool(() => {
+    write_survivors(sums, [first, second])
+    write_file("verdicts", damaged)
+    expect_refusal("report verdicts", "verdicts: invalid verdicts file: ", input: "k\n")
+    expect read_file("verdicts") == damaged
   })
 }
 

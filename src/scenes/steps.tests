@@ -14,8 +14,8 @@ pub fn changed(file: Str) -> Text {
   "survivors: {file} has changed, so its earlier verdicts don't apply\n"
 }
 
-pub fn expect_refusal(arguments: Str, message: Str) {
-  outcome = run_command(arguments)
+pub fn expect_refusal(arguments: Str, message: Str, input: Str = "") {
+  outcome = run_command(arguments, input: input)
   expect outcome.exit_code == 1 and outcome.stdout == ""
   expect outcome.stderr.starts_with("survivors: {message}")
 }
