@@ -5,7 +5,7 @@ import system
 import user
 import ./ask
 import ./carry
-import ./merge
+import ./importing
 import ./report { Report }
 import ./session
 import ./store
@@ -35,7 +35,7 @@ Options is cli.Cli {
 fn run(options: Options) {
   claim if options.status { store.change_ledger never called }
   claim if not options.carry { carry.apply never called }
-  claim if options.import_from is none { merge.apply never called }
+  claim if options.import_from is none { importing.apply never called }
 
   report = store.load_report(options.report.path())
   if options.carry {

@@ -1,11 +1,11 @@
 // The files of a session: the report and an import's file, which are only read, and the ledger.
 import io
 import ./carry
+import ./importing
 import ./ledger {
   Ledger, Transfer, Verdict, is_revision, keeps_all_notes, keeps_order, keeps_sources,
   keeps_verdicts,
 }
-import ./merge
 import ./report { Mutant, Report }
 
 // A file that can't be used. The message names it.
@@ -99,15 +99,17 @@ pub fn save_import(path: Path, report: Report, theirs: Ledger) -> Changed {
     last change_ledger returned saved and identical(result, saved)
   }
 
-  claim before rewrite(_, _, _, _, change) { change is :merge(from) and identical(from, theirs) }
+  claim before rewrite(_, _, _, _, change) {
+    change is :importing(from) and identical(from, theirs)
+  }
 
-  change_ledger(path, report, Ledger(), :merge(theirs))
+  change_ledger(path, report, Ledger(), :importing(theirs))
 }
 
 // Returns what `save_import` would, but leaves the file alone.
 pub fn preview_import(path: Path, report: Report, theirs: Ledger) -> Changed {
   var ledger = load_ledger(path, report)
-  transfers = merge.apply(edit ledger, theirs, report)
+  transfers = importing.apply(edit ledger, theirs, report)
   Changed { ledger, transfers }
 }
 
@@ -116,7 +118,7 @@ type Change =
   | verdict(Mutant, Verdict)
   | note(Mutant, opened: Text, edited: Text)
   | carry
-  | merge(theirs: Ledger)
+  | importing(theirs: Ledger)
 
 // The ledger after a change, and what was copied, if the change was a carry or an import.
 pub data Changed { ledger: Ledger, transfers: List<Transfer> = [] }
@@ -167,8 +169,8 @@ fn rewrite(path: Path, contents: [u8]?, report: Report, known: Ledger, change: C
       and keeps_order(was.sources, now.sources)
       and if change is :carry {
         carry.is_carry(result.changed.transfers, was, now, report) and keeps_all_notes(was, now)
-      } else if change is :merge(theirs) {
-        merge.is_import(result.changed.transfers, was, theirs, now, report)
+      } else if change is :importing(theirs) {
+        importing.is_import(result.changed.transfers, was, theirs, now, report)
       } else {
         gives_only(change, was, now)
           and keeps_notes(change, was, now)
@@ -189,7 +191,7 @@ fn rewrite(path: Path, contents: [u8]?, report: Report, known: Ledger, change: C
     :note(mutant, opened, edited) =>
       ledger.revise_note(mutant, report.sources[mutant.file], opened, edited)
     :carry => transfers = carry.apply(edit ledger, report)
-    :merge(theirs) => transfers = merge.apply(edit ledger, theirs, report)
+    :importing(theirs) => transfers = importing.apply(edit ledger, theirs, report)
   }
 
   Saved { text: ledger.encode(), changed: Changed { ledger, transfers } }

@@ -1,5 +1,6 @@
-// Imports the verdicts and notes that another ledger has for a report's survivors.
-part proofs/merge
+// Imports the verdicts and notes that another ledger has for a report's survivors. The module isn't
+// named `import`, since that's a keyword.
+part proofs/importing
 
 import ./ledger {
   Ledger, Transfer, Verdict, has_adopted, is_untouched, keeps_order, keeps_sources, keeps_verdicts,
@@ -36,7 +37,7 @@ pub fn apply(edit mine: Ledger, theirs: Ledger, report: Report) -> List<Transfer
 // differs.
 fn transfer(mine: Ledger, theirs: Ledger, survivor: Mutant) -> Transfer? {
   verdict: Verdict? = if mine.verdicts.has(survivor) { none } else { theirs.verdicts.get(survivor) }
-  note = merged_note(mine.note(survivor), theirs.note(survivor))
+  note = imported_note(mine.note(survivor), theirs.note(survivor))
   if verdict is none and note is none { return none }
 
   Transfer { origin: survivor, survivor, verdict, note }
@@ -44,8 +45,8 @@ fn transfer(mine: Ledger, theirs: Ledger, survivor: Mutant) -> Transfer? {
 
 // Returns what my note becomes, or none if it's left alone. Theirs is never cut up, since a
 // paragraph can mean something else without those around it.
-fn merged_note(mine: Str, theirs: Str) -> Text? {
-  claim is_merge(mine, theirs, result else mine) and result != mine
+fn imported_note(mine: Str, theirs: Str) -> Text? {
+  claim follows_note_rules(mine, theirs, result else mine) and result != mine
   claim garbles_neither(mine, theirs, result else mine)
     and only_gains(mine, theirs, result else mine)
 

@@ -1,5 +1,5 @@
 // The rules of an import, as the claims state them.
-part of merge
+part of importing
 
 pub spec fn is_import(
   made: [Transfer],
@@ -44,13 +44,14 @@ spec fn has_verdict_from(theirs: Ledger, survivor: Mutant, was: Ledger, now: Led
 
 spec fn has_note_from(theirs: Ledger, survivor: Mutant, was: Ledger, now: Ledger) -> Bool {
   (mine, other, note) = (was.note(survivor), theirs.note(survivor), now.note(survivor))
-  is_merge(mine, other, note)
+  follows_note_rules(mine, other, note)
     and garbles_neither(mine, other, note)
     and only_gains(mine, other, note)
 }
 
-// The three rules in README.md, after the case of a single note.
-spec fn is_merge(mine: [u8], theirs: [u8], note: [u8]) -> Bool {
+// Mine stays if it has all that theirs says, and gives way if theirs quotes it whole. Otherwise
+// theirs is added below it.
+spec fn follows_note_rules(mine: [u8], theirs: [u8], note: [u8]) -> Bool {
   if mine.is_empty() {
     note == theirs
   } else if covers(mine, theirs) {

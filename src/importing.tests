@@ -69,13 +69,14 @@ test "a note that was emptied by hand is no note" {
   expect mine == holding(none, "Why?")
 }
 
-fn merged(my_note: Str, their_note: Str) -> Text {
+// My note, once theirs has been imported.
+fn note_after(my_note: Str, their_note: Str) -> Text {
   var mine = holding(none, my_note)
   _ = apply(edit mine, holding(none, their_note), sample_report())
   mine.note(mutant(1, "Math"))
 }
 
-test merged {
+test note_after {
   "a\n\n\n", "\n\n\na"                    => "a\n\n\n"
   "mine", "mine"                          => "mine"
   "mine", ""                              => "mine"
@@ -126,9 +127,9 @@ test "notes stop growing once two files have been imported into each other" (
   their_pieces: List<Piece>,
 ) {
   (mine, theirs) = (note_of(my_pieces), note_of(their_pieces))
-  (here, there) = (merged(mine, theirs), merged(theirs, mine))
-  expect merged(here, there) == here
-  expect merged(here, merged(theirs, here)) == here
+  (here, there) = (note_after(mine, theirs), note_after(theirs, mine))
+  expect note_after(here, there) == here
+  expect note_after(here, note_after(theirs, here)) == here
 }
 
 // What lies between a note's empty lines, with LF for each line end. The last line needs none.
@@ -144,7 +145,7 @@ fn reads_as_written(note: Str, other: Str) -> Bool {
   model_paragraphs(note).map(paragraph => "<{paragraph}>").join("").contains(framed)
 }
 
-fn model_merged(mine: Str, theirs: Str) -> Text {
+fn model_note_after(mine: Str, theirs: Str) -> Text {
   if mine.is_empty() { return theirs }
   if model_paragraphs(theirs).all(paragraph => model_paragraphs(mine).has(paragraph)) {
     return mine
@@ -153,7 +154,7 @@ fn model_merged(mine: Str, theirs: Str) -> Text {
   if reads_as_written(theirs, mine) { theirs } else { "{mine}\n\n{theirs}" }
 }
 
-test "every pair of short notes is merged as the model says" {
+test "every pair of short notes is imported as the model says" {
   // Each has up to three paragraphs, and one paragraph is made of the other two.
   choices: List<Text?> = [none, "a", "b", "a\nb"]
   var notes = Set<Text>()
@@ -167,7 +168,9 @@ test "every pair of short notes is merged as the model says" {
   }
 
   for mine in notes {
-    for theirs in notes { expect merged(mine, theirs) == model_merged(mine, theirs) }
+    for theirs in notes {
+      expect note_after(mine, theirs) == model_note_after(mine, theirs)
+    }
   }
 }
 
@@ -181,8 +184,8 @@ test "however three files are imported into each other, no note is garbled, and 
   paragraphs_in_all = Set.of(notes.flat_map(model_paragraphs)).size
   for (to, from) in imports + imports + imports {
     (mine, theirs) = (copy notes[to], copy notes[from])
-    notes[to] = merged(mine, theirs)
-    expect notes[to] == model_merged(mine, theirs)
+    notes[to] = note_after(mine, theirs)
+    expect notes[to] == model_note_after(mine, theirs)
     if notes[to] == mine { continue }
     expect reads_as_written(notes[to], mine) and reads_as_written(notes[to], theirs)
 
