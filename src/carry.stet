@@ -32,7 +32,7 @@ pub fn apply(edit ledger: Ledger, report: Report) -> List<Transfer> {
   }
 
   for at, each in planned {
-    invariant has_received(planned[..at], was, ledger)
+    invariant has_only_copies(planned[..at], was, ledger)
 
     ledger.receive(each, report.sources[each.survivor.file])
   }
@@ -51,7 +51,9 @@ fn transfers(report: Report, ledger: Ledger) -> List<Transfer> {
 fn transfer(ledger: Ledger, origin: Mutant, survivor: Mutant) -> Transfer? {
   claim every each: Transfer {
     (result == each)
-      == (each.origin == origin and each.survivor == survivor and copies(each, ledger))
+      == (each.origin == :carried_from(origin)
+        and each.survivor == survivor
+        and copies(each, origin, ledger))
   }
 
   if ledger.verdicts.has(survivor) { return none }
@@ -59,7 +61,9 @@ fn transfer(ledger: Ledger, origin: Mutant, survivor: Mutant) -> Transfer? {
   given = ledger.verdicts.get(origin)
   verdict: Verdict? = if given == :skip { none } else { given }
   note: Text? = if ledger.notes.has(survivor) { none } else { ledger.notes.get(origin) }
-  if verdict is none and note is none { none } else { Transfer { origin, survivor, verdict, note } }
+  if verdict is none and note is none { return none }
+
+  Transfer { origin: :carried_from(origin), survivor, verdict, note }
 }
 
 // Gives the lapsed mutant that counts for each one that's matched, whether or not that survives.

@@ -17,9 +17,12 @@ fn Ledger.judge_line(edit self, file: Str, text: Str, line: Int, verdict: Verdic
 fn place(mutant: Mutant) -> Text { "{mutant.file}:{mutant.location.start.line}" }
 
 fn moves(ledger: Ledger, files: [Text]) -> Text {
-  transfers(Report.parse(report_on(files)), ledger)
-    .map(each => "{place(each.origin)} to {place(each.survivor)}")
-    .join(", ")
+  lines = transfers(Report.parse(report_on(files)), ledger).map(each => {
+    :carried_from(origin) = each.origin else panic("a carry imports nothing")
+    "{place(origin)} to {place(each.survivor)}"
+  })
+
+  lines.join(", ")
 }
 
 // Returns the line that a verdict is carried to.
@@ -185,7 +188,7 @@ fn Model.carry(edit self, files: [Version], survivors: [Spot]) -> List<Transfer>
       else continue
 
     var transfer = Transfer {
-      origin: origin.mutant(),
+      origin: :carried_from(origin.mutant()),
       survivor: survivor.mutant(),
       verdict: none,
       note: none,

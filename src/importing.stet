@@ -3,7 +3,7 @@
 part proofs/importing
 
 import ./ledger {
-  Ledger, Transfer, Verdict, has_adopted, is_untouched, keeps_order, keeps_sources, keeps_verdicts,
+  Ledger, Transfer, Verdict, is_untouched, keeps_order, keeps_sources, keeps_verdicts,
 }
 import ./paragraphs { covers, quotes }
 import ./report { Mutant, Report }
@@ -26,7 +26,7 @@ pub fn apply(edit mine: Ledger, theirs: Ledger, report: Report) -> List<Transfer
     invariant identical(mine.untied, was.untied)
 
     each = transfer(mine, theirs, survivor) else continue
-    mine.adopt(each, report.sources[survivor.file], theirs.carried.has(survivor))
+    mine.receive(each, report.sources[survivor.file])
     made.push(each)
   }
 
@@ -40,7 +40,7 @@ fn transfer(mine: Ledger, theirs: Ledger, survivor: Mutant) -> Transfer? {
   note = imported_note(mine.note(survivor), theirs.note(survivor))
   if verdict is none and note is none { return none }
 
-  Transfer { origin: survivor, survivor, verdict, note }
+  Transfer { origin: :imported(theirs.carried.has(survivor)), survivor, verdict, note }
 }
 
 // Returns what my note becomes, or none if it's left alone. Theirs is never cut up, since a

@@ -1,4 +1,4 @@
-import ./samples { code, entry, mutant, report_of }
+import ./samples { carried_to, code, entry, mutant, report_of }
 import ./source { Source }
 
 // Its survivors are the Math mutants on the first two lines.
@@ -12,7 +12,7 @@ fn holding(verdict: Verdict?, note: Str = "", is_carried: Bool = false) -> Ledge
   var ledger = Ledger()
   if verdict is some(given) {
     if is_carried {
-      ledger.receive(Transfer { origin: survivor, survivor, verdict, note: none }, code())
+      ledger.receive(carried_to(survivor, verdict), code())
     } else {
       ledger.judge(survivor, code(), given)
     }
@@ -36,11 +36,12 @@ test "a verdict, its mark and a note arrive as they are" (
 
 test "a verdict that I have stays as it is, and still gets their note" {
   (verdict, is_carried) = (each(Verdict.all), each(false, true))
-  theirs = holding(each(Verdict.all), "Why?", each(false, true))
+  has_mark = each(false, true)
+  theirs = holding(each(Verdict.all), "Why?", has_mark)
   var mine = holding(verdict, "", is_carried)
   survivor = mutant(1, "Math")
   expect apply(edit mine, theirs, sample_report())
-    == [Transfer { origin: survivor, survivor, verdict: none, note: "Why?" }]
+    == [Transfer { origin: :imported(has_mark), survivor, verdict: none, note: "Why?" }]
   expect mine == holding(verdict, "Why?", is_carried)
 }
 

@@ -85,46 +85,19 @@ fn keep_source(edit sources: Map<Text, Text>, code: Source) {
   if not sources.has(code.digest) { sources[code.digest] = code.text }
 }
 
-// What a survivor gets from `origin`. That's a lapsed mutant in a carry, and in an import it's the
-// same mutant, in the other file. `note` is the whole note that the survivor ends up with.
-pub data Transfer { origin: Mutant, survivor: Mutant, verdict: Verdict?, note: Text? }
+// What a survivor gets from a carry or an import. `note` is the whole note that it ends up with.
+pub data Transfer { origin: Origin, survivor: Mutant, verdict: Verdict?, note: Text? }
 
-// `code` is the source that the survivor was read from.
+// A carry copies from a lapsed mutant. An import copies from the survivor's own entries in the
+// other file, where its verdict may be marked as carried.
+pub type Origin = carried_from(Mutant) | imported(has_mark: Bool)
+
+// It never replaces a verdict. `code` is the source that the survivor was read from.
 pub fn Ledger.receive(edit self, transfer: Transfer, code: Source) {
   require transfer.survivor.source == code.digest
   claim every mutant: Mutant {
-    is_given = mutant == transfer.survivor
-    verdict: Verdict? = if is_given and not (old @verdicts).has(mutant) {
-      transfer.verdict
-    } else {
-      none
-    }
-
-    note: Text? = if is_given { transfer.note } else { none }
-    @verdicts.get(mutant) == ((old @verdicts).get(mutant) else verdict)
-      and @notes.get(mutant) == ((old @notes).get(mutant) else note)
-      and @carried.has(mutant) == ((old @carried).has(mutant) or verdict is not none)
-  }
-
-  claim identical(@untied, old @untied)
-
-  Transfer { survivor, .. } = transfer
-  keep_source(edit @sources, code)
-  if transfer.verdict is some(verdict) and not @verdicts.has(survivor) {
-    @verdicts[survivor] = verdict
-    @carried.add(survivor)
-  }
-
-  if transfer.note is some(note) and not @notes.has(survivor) { @notes[survivor] = note }
-}
-
-// Takes in what an import brings, whose note replaces any that's here. `code` is the source that
-// the survivor was read from.
-pub fn Ledger.adopt(edit self, transfer: Transfer, code: Source, is_carried: Bool) {
-  require transfer.survivor.source == code.digest
-  claim every mutant: Mutant {
     if mutant == transfer.survivor {
-      has_adopted(transfer, is_carried, old self, self)
+      has_received(transfer, old self, self)
     } else {
       is_untouched(mutant, old self, self)
     }
@@ -132,22 +105,29 @@ pub fn Ledger.adopt(edit self, transfer: Transfer, code: Source, is_carried: Boo
 
   claim identical(@untied, old @untied)
 
-  Transfer { survivor, .. } = transfer
+  Transfer { origin, survivor, .. } = transfer
   keep_source(edit @sources, code)
   if transfer.verdict is some(verdict) and not @verdicts.has(survivor) {
     @verdicts[survivor] = verdict
-    if is_carried { @carried.add(survivor) }
+    if origin is :carried_from(_) | :imported(true) { @carried.add(survivor) }
   }
 
-  if transfer.note is some(note) { @notes[survivor] = note }
+  // Only an import may replace a note, since the one that it brings has the old one in it.
+  if transfer.note is some(note) and (origin is :imported(_) or not @notes.has(survivor)) {
+    @notes[survivor] = note
+  }
 }
 
-pub spec fn has_adopted(transfer: Transfer, is_carried: Bool, was: Ledger, now: Ledger) -> Bool {
-  Transfer { survivor, verdict, note, .. } = transfer
+spec fn has_received(transfer: Transfer, was: Ledger, now: Ledger) -> Bool {
+  Transfer { origin, survivor, verdict, note } = transfer
   is_copied = verdict is not none and not was.verdicts.has(survivor)
-  now.verdicts.get(survivor) == (was.verdicts.get(survivor) else verdict)
-    and now.carried.has(survivor) == (was.carried.has(survivor) or (is_copied and is_carried))
-    and now.notes.get(survivor) == (note else was.notes.get(survivor))
+  now.verdicts.get(survivor) == (was.verdicts.get(survivor) else verdict) and match origin {
+    :carried_from(_) => now.carried.has(survivor) == (was.carried.has(survivor) or is_copied)
+      and now.notes.get(survivor) == (was.notes.get(survivor) else note)
+    :imported(has_mark) => now.carried.has(survivor)
+        == (was.carried.has(survivor) or (is_copied and has_mark))
+      and now.notes.get(survivor) == (note else was.notes.get(survivor))
+  }
 }
 
 pub spec fn is_untouched(mutant: Mutant, was: Ledger, now: Ledger) -> Bool {

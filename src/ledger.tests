@@ -1,4 +1,4 @@
-import ./samples { code, entry, mutant, old_mutant, report_of }
+import ./samples { carried_to, code, entry, mutant, old_mutant, report_of }
 
 test "the first verdict stands" (first: Verdict, second: Verdict) {
   var ledger = Ledger()
@@ -80,18 +80,14 @@ test "damage is reported in terms of the file's own format" {
   expect Ledger.decode(damaged) fails json.Error { path: "verdicts[0][1]", .. }
 }
 
-fn transfer_to(survivor: Mutant, verdict: Verdict?, note: Text?) -> Transfer {
-  Transfer { origin: Mutant { ..survivor, source: "lapsed" }, survivor, verdict, note }
-}
-
 test "a copy replaces nothing, and only a copied verdict is marked" {
   (judged, fresh, noted) = (mutant(1, "Math"), mutant(2, "Math"), mutant(3, "Math"))
   var ledger = Ledger()
   ledger.judge(judged, code(), :skip)
   ledger.revise_note(judged, code(), "", "mine")
-  ledger.receive(transfer_to(judged, :killable, "copy"), code())
-  ledger.receive(transfer_to(fresh, :killable, none), code())
-  ledger.receive(transfer_to(noted, none, "copy"), code())
+  ledger.receive(carried_to(judged, :killable, "copy"), code())
+  ledger.receive(carried_to(fresh, :killable, none), code())
+  ledger.receive(carried_to(noted, none, "copy"), code())
   ledger.judge(fresh, code(), :equivalent)
   expect ledger.verdicts == Map.of_pairs([(judged, Verdict.skip), (fresh, :killable)])
   expect ledger.notes.values() == ["mine", "copy"] and ledger.carried.keys() == [fresh]

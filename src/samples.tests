@@ -1,6 +1,6 @@
 // Reports and mutants that several tests share.
 import json
-import ./ledger { MutantV1 }
+import ./ledger { MutantV1, Transfer, Verdict }
 import ./report { Mutant }
 import ./source { Excerpt, Location, Position, Source }
 
@@ -69,4 +69,14 @@ pub fn old_mutant(line: Int) -> MutantV1 {
   Mutant { file, location, operator, replacement, .. } = mutant(line, "Math")
   original = Excerpt { before: "a ", inside: "+", after: " b" }
   MutantV1 { file, location, operator, original, replacement }
+}
+
+// What a carry gives this survivor, from the same place in an earlier text.
+pub fn carried_to(survivor: Mutant, verdict: Verdict?, note: Text? = none) -> Transfer {
+  Transfer {
+    origin: :carried_from(Mutant { ..survivor, source: "lapsed" }),
+    survivor,
+    verdict,
+    note,
+  }
 }

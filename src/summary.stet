@@ -97,15 +97,25 @@ pub fn findings(report: Report, ledger: Ledger) -> Text {
 
 fn one_line(code: Str) -> Text { code.lines().map(line => line.trim()).join(" ") }
 
-// Where each survivor's copies came from, and then the totals.
 pub fn carried(transfers: [Transfer], is_preview: Bool) -> Text {
-  lines = transfers.map(each => page.printable("{copied(each)}, from {each.origin.place()}") + "\n")
-  lines.join("") + totals(if is_preview { "Would carry" } else { "Carried" }, transfers)
+  copies(if is_preview { "Would carry" } else { "Carried" }, transfers)
 }
 
 pub fn imported(transfers: [Transfer], is_preview: Bool) -> Text {
+  copies(if is_preview { "Would import" } else { "Imported" }, transfers)
+}
+
+// A line for each survivor that got something, and then the totals.
+fn copies(verb: Str, transfers: [Transfer]) -> Text {
   lines = transfers.map(each => page.printable(copied(each)) + "\n")
-  lines.join("") + totals(if is_preview { "Would import" } else { "Imported" }, transfers)
+  verdicts = transfers.count(each => each.verdict is not none).with_noun("verdict", "verdicts")
+  notes = transfers.count(each => each.note is not none).with_noun("note", "notes")
+  lines.join("") + "{verb} {verdicts} and {notes}.\n\n"
+}
+
+fn copied(transfer: Transfer) -> Text {
+  line = "{(transfer.verdict?.name else "note").pad_end(10)}  {transfer.survivor.title()}"
+  if transfer.origin is :carried_from(lapsed) { "{line}, from {lapsed.place()}" } else { line }
 }
 
 // A line for each survivor whose verdict in `theirs` wasn't imported, since `mine` has another.
@@ -116,16 +126,6 @@ pub fn disagreements(survivors: [Mutant], mine: Ledger, theirs: Ledger) -> List<
 
     "{page.printable(survivor.title())} stays {kept.name}, though the other file says {other.name}"
   })
-}
-
-fn copied(transfer: Transfer) -> Text {
-  "{(transfer.verdict?.name else "note").pad_end(10)}  {transfer.survivor.title()}"
-}
-
-fn totals(verb: Str, transfers: [Transfer]) -> Text {
-  verdicts = transfers.count(each => each.verdict is not none).with_noun("verdict", "verdicts")
-  notes = transfers.count(each => each.note is not none).with_noun("note", "notes")
-  "{verb} {verdicts} and {notes}.\n\n"
 }
 
 // A row for each operator, in order of name, and then the progress.

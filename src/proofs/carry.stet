@@ -4,18 +4,19 @@ part of carry
 // Just what's due is copied, and nothing else changes.
 pub spec fn is_carry(made: [Transfer], was: Ledger, now: Ledger, report: Report) -> Bool {
   (every each: Transfer { made.has(each) == is_due(each, was, report) })
-    and has_received(made, was, now)
+    and has_only_copies(made, was, now)
 }
 
 spec fn is_due(transfer: Transfer, ledger: Ledger, report: Report) -> Bool {
-  report.survivors.has(transfer.survivor)
-    and counts_for(transfer.origin, transfer.survivor, ledger, report)
-    and copies(transfer, ledger)
+  transfer.origin is :carried_from(origin)
+    and report.survivors.has(transfer.survivor)
+    and counts_for(origin, transfer.survivor, ledger, report)
+    and copies(transfer, origin, ledger)
 }
 
 // It has the origin's verdict unless that's a skip, and its note unless the survivor has one.
-spec fn copies(transfer: Transfer, ledger: Ledger) -> Bool {
-  Transfer { origin, survivor, verdict, note } = transfer
+spec fn copies(transfer: Transfer, origin: Mutant, ledger: Ledger) -> Bool {
+  Transfer { survivor, verdict, note, .. } = transfer
   not ledger.verdicts.has(survivor)
     and (if ledger.verdicts.get(origin) == :skip {
       verdict is none
@@ -82,7 +83,7 @@ spec fn has_moved(lapsed: Mutant, judged: Source, survivor: Mutant, code: Source
 
 // These survivors have their copies, a copied verdict is marked, and every other mutant is as it
 // was.
-spec fn has_received(made: [Transfer], was: Ledger, now: Ledger) -> Bool {
+spec fn has_only_copies(made: [Transfer], was: Ledger, now: Ledger) -> Bool {
   (every each in made {
     now.verdicts.get(each.survivor) == each.verdict
       and now.notes.get(each.survivor) == (each.note else was.notes.get(each.survivor))
@@ -166,10 +167,10 @@ proof fn nothing_is_left(
       == is_candidate(mutant, next.survivor, was, report)
   }
 
-  if is_due(next, now, report) {
-    prove counts_for(next.origin, next.survivor, was, report)
-    prove now.verdicts.get(next.origin) == was.verdicts.get(next.origin)
-      and now.notes.get(next.origin) == was.notes.get(next.origin)
+  if is_due(next, now, report) and next.origin is :carried_from(origin) {
+    prove counts_for(origin, next.survivor, was, report)
+    prove now.verdicts.get(origin) == was.verdicts.get(origin)
+      and now.notes.get(origin) == was.notes.get(origin)
     prove every each in made { each.survivor != next.survivor or each.origin == next.origin }
     prove every each in made { each.survivor != next.survivor }
     prove is_due(next, was, report)

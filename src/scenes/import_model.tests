@@ -1,10 +1,10 @@
 // Compares imports with a slow model, over drawn pairs of verdicts files.
 import json
 import server/scenarios { CommandResult, read_file, run_command, write_file }
-import ../ledger { Ledger, LedgerV1, Transfer, Verdict }
+import ../ledger { Ledger, LedgerV1, Verdict }
 import ../main { with_tool }
 import ../report { Mutant }
-import ../samples { code, entry, mutant, old_mutant, report_of }
+import ../samples { carried_to, code, entry, mutant, old_mutant, report_of }
 import ../source { Source }
 
 with scenarios
@@ -35,7 +35,7 @@ fn file_holding(entries: [Held]) -> Text {
     survivor = Mutant { ..mutant(at + 1, "Math"), source: text.digest }
     if note is some(remark) { ledger.revise_note(survivor, text, "", remark.name) }
     if format is :carried {
-      ledger.receive(Transfer { origin: survivor, survivor, verdict, note: none }, text)
+      ledger.receive(carried_to(survivor, verdict), text)
     } else if verdict is some(given) {
       ledger.judge(survivor, text, given)
     }

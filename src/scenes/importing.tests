@@ -4,10 +4,10 @@ import server/scenarios {
   CommandResult, check_all_or_nothing, check_concurrent, power_loss, read_file, run_command,
   start_command, write_file,
 }
-import ../ledger { Ledger, LedgerV1, MutantV1, Transfer, Verdict }
+import ../ledger { Ledger, LedgerV1, MutantV1, Verdict }
 import ../main { with_tool }
 import ../report { Mutant }
-import ../samples { code, entry_for, file_of, mutant, mutant_in, old_mutant, report_on }
+import ../samples { carried_to, code, entry_for, file_of, mutant, mutant_in, old_mutant, report_on }
 import ../source { Excerpt, Source }
 import ./fixtures {
   heading, is_admin, is_cached, judge_and_move, judged_file, old_file, returning_true, sum_mutants,
@@ -56,21 +56,8 @@ test "an import brings what I lack, with its marks, and brings it once" {
   mutants = two_files_mutants()
   var mine = Ledger(), theirs = Ledger()
   for at in [0, 2] { mine.judge(mutants[at], Source(total), :killable) }
-  theirs.receive(
-    Transfer {
-      origin: mutants[4],
-      survivor: mutants[4],
-      verdict: :equivalent,
-      note: "Nothing reads it.",
-    },
-    Source(ready),
-  )
-
-  theirs.receive(
-    Transfer { origin: mutants[0], survivor: mutants[0], verdict: :killable, note: none },
-    Source(total),
-  )
-
+  theirs.receive(carried_to(mutants[4], :equivalent, "Nothing reads it."), Source(ready))
+  theirs.receive(carried_to(mutants[0], :killable), Source(total))
   theirs.judge(mutants[1], Source(total), :skip)
   theirs.revise_note(mutants[3], Source(total), "", "Try b = 0.")
   estimates = "\n{wide_heading}"

@@ -1,8 +1,10 @@
 // What a review and --status print.
 import server/scenarios { CommandResult, read_file, run_command, write_file }
-import ../ledger { Ledger, Transfer, Verdict }
+import ../ledger { Ledger, Verdict }
 import ../main { with_tool }
-import ../samples { code, entry, entry_for, file_of, mutant, mutant_in, report_of, report_on }
+import ../samples {
+  carried_to, code, entry, entry_for, file_of, mutant, mutant_in, report_of, report_on,
+}
 import ../source { Source }
 import ./fixtures { wide_heading, write_survivors }
 import ./steps { press, question, start_at_menu, start_with_pager }
@@ -142,9 +144,8 @@ test "the status has the saved verdicts and notes, and the estimates" {
 }
 
 test "the status marks a carried verdict, and still does after a review" {
-  (origin, survivor) = (mutant(2, "Math"), mutant(1, "Math"))
   var ledger = Ledger()
-  ledger.receive(Transfer { origin, survivor, verdict: :killable, note: "Why?" }, code())
+  ledger.receive(carried_to(mutant(1, "Math"), :killable, "Why?"), code())
   with_tool(() => {
     write_file("verdicts", ledger.encode())
     _ = run_command("report verdicts", input: "e\n")
