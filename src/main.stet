@@ -47,7 +47,7 @@ fn run(options: Options) {
   }
 
   ledger = if options.status {
-    store.load_ledger(options.verdicts.path(), report)
+    store.load_ledger(options.verdicts.path(), report, if_missing: :take_as_empty)
   } else {
     session.review(report, options.verdicts.path(), options.context)
   }
@@ -80,7 +80,9 @@ fn run_carry(report: Report, path: Path, is_preview: Bool) {
 fn run_import(report: Report, path: Path, other: Path, is_preview: Bool) {
   // Nothing is saved until the other file has been read, and what was read is what's imported.
   claim before store.save_import(_, _, from) {
-    last store.load_existing returned found and identical(from, found)
+    last store.load_ledger(_, _, if_missing) returned found
+      and if_missing is :refuse
+      and identical(from, found)
   }
 
   // It says that something was imported only if a save has just stored it.
@@ -90,7 +92,7 @@ fn run_import(report: Report, path: Path, other: Path, is_preview: Bool) {
       or (last store.save_import returned saved and identical(transfers, saved.transfers))
   }
 
-  theirs = store.load_existing(other, report)
+  theirs = store.load_ledger(other, report, if_missing: :refuse)
   changed = if is_preview {
     store.preview_import(path, report, theirs)
   } else if io.is_same_file(path, other) {

@@ -64,7 +64,9 @@ pub fn review(report: Report, path: Path, context: Size) -> Ledger {
         or (store.load_ledger failed and ledger.verdicts.is_empty()))
   }
 
-  if report.survivors.is_empty() { return store.load_ledger(path, report) }
+  if report.survivors.is_empty() {
+    return store.load_ledger(path, report, if_missing: :take_as_empty)
+  }
 
   var session = Session { report, path, context, ledger: store.resume_ledger(path, report) }
   warn_of_changes(report, session.ledger)
@@ -98,7 +100,7 @@ fn Session.go_through_survivors(edit self) {
 // Reads the file once more, and names the saved work that it lacks. None of that is restored, since
 // it may have been deleted on purpose.
 fn Session.finish(self) -> Ledger {
-  found = store.load_ledger(@path, @report) catch e {
+  found = store.load_ledger(@path, @report, if_missing: :take_as_empty) catch e {
     // Nothing can be resumed from a file that can't be read.
     warn_of_losses(@receipts, Ledger())
     fail e

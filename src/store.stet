@@ -18,19 +18,15 @@ pub fn load_report(path: Path) -> Report {
   }
 }
 
+pub type IfMissing = take_as_empty | refuse
+
 // Untied entries count as they would in a review of this report, but the file isn't changed.
-pub fn load_ledger(path: Path, report: Report) -> Ledger {
+pub fn load_ledger(path: Path, report: Report, if_missing: IfMissing) -> Ledger {
   contents = io.read(path) catch e {
-    if e.reason is :missing { return Ledger() }
+    if e.reason is :missing and if_missing is :take_as_empty { return Ledger() }
     fail FileProblem { message: e.unquoted() }
   }
 
-  decode(path, contents).tied_to(report)
-}
-
-// The same, but a missing file is an error.
-pub fn load_existing(path: Path, report: Report) -> Ledger {
-  contents = io.read(path) catch e { fail FileProblem { message: e.unquoted() } }
   decode(path, contents).tied_to(report)
 }
 
@@ -89,7 +85,7 @@ pub fn save_carry(path: Path, report: Report) -> Changed {
 
 // Returns what `save_carry` would, but leaves the file alone.
 pub fn preview_carry(path: Path, report: Report) -> Changed {
-  var ledger = load_existing(path, report)
+  var ledger = load_ledger(path, report, if_missing: :refuse)
   transfers = carry.apply(edit ledger, report)
   Changed { ledger, transfers }
 }
@@ -108,7 +104,7 @@ pub fn save_import(path: Path, report: Report, theirs: Ledger) -> Changed {
 
 // Returns what `save_import` would, but leaves the file alone.
 pub fn preview_import(path: Path, report: Report, theirs: Ledger) -> Changed {
-  var ledger = load_ledger(path, report)
+  var ledger = load_ledger(path, report, if_missing: :take_as_empty)
   transfers = importing.apply(edit ledger, theirs, report)
   Changed { ledger, transfers }
 }
