@@ -1,9 +1,7 @@
 // Matches lapsed mutants to survivors, and copies their verdicts and notes.
 part proofs/carry
 
-import ./ledger {
-  Ledger, Transfer, Verdict, keeps_all_notes, keeps_order, keeps_sources, keeps_verdicts,
-}
+import ./ledger { Ledger, Transfer, Verdict, keeps_history, keeps_notes }
 import ./report { Mutant, Report }
 import ./source { Location, Position, Source }
 import ./stretch { Finder, is_only_at }
@@ -16,10 +14,8 @@ pub fn apply(edit ledger: Ledger, report: Report) -> List<Transfer> {
   claim is_carry(result, old ledger, ledger, report)
 
   // Nothing that was saved is changed or removed.
-  claim keeps_verdicts(old ledger, ledger)
-    and keeps_all_notes(old ledger, ledger)
-    and keeps_sources((old ledger).sources, ledger.sources)
-    and keeps_order((old ledger).sources, ledger.sources)
+  claim keeps_history(old ledger, ledger)
+    and keeps_notes(old ledger, ledger)
     and identical(ledger.untied, (old ledger).untied)
 
   planned = transfers(report, ledger)

@@ -2,9 +2,7 @@
 // named `import`, since that's a keyword.
 part proofs/importing
 
-import ./ledger {
-  Ledger, Transfer, Verdict, is_untouched, keeps_order, keeps_sources, keeps_verdicts,
-}
+import ./ledger { Ledger, Transfer, Verdict, is_untouched, keeps_history }
 import ./paragraphs { covers, quotes }
 import ./report { Mutant, Report }
 
@@ -13,17 +11,13 @@ pub fn apply(edit mine: Ledger, theirs: Ledger, report: Report) -> List<Transfer
   claim is_import(result, old mine, theirs, mine, report)
 
   // Nothing that was saved is lost.
-  claim keeps_verdicts(old mine, mine)
-    and keeps_sources((old mine).sources, mine.sources)
-    and keeps_order((old mine).sources, mine.sources)
-    and identical(mine.untied, (old mine).untied)
+  claim keeps_history(old mine, mine) and identical(mine.untied, (old mine).untied)
 
   spec was = mine
   var made = List<Transfer>()
   for at, survivor in report.survivors {
     invariant is_import_to(report.survivors[..at], made, was, theirs, mine)
-    invariant keeps_sources(was.sources, mine.sources) and keeps_order(was.sources, mine.sources)
-    invariant identical(mine.untied, was.untied)
+    invariant keeps_history(was, mine) and identical(mine.untied, was.untied)
 
     each = transfer(mine, theirs, survivor) else continue
     mine.receive(each, report.sources[survivor.file])

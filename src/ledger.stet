@@ -21,11 +21,7 @@ pub type Ledger {
 }
   claim every mutant, _ in @verdicts { @sources.has(mutant.source) }
   claim every mutant, _ in @notes { @sources.has(mutant.source) }
-  claim every method {
-    keeps_verdicts(old self, self)
-      and keeps_sources(old @sources, @sources)
-      and keeps_order(old @sources, @sources)
-  }
+  claim every method { keeps_history(old self, self) }
 
 pub fn Ledger.new() -> Ledger {
   claim result.verdicts.is_empty()

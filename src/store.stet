@@ -2,10 +2,7 @@
 import io
 import ./carry
 import ./importing
-import ./ledger {
-  Ledger, Transfer, Verdict, is_revision, keeps_all_notes, keeps_order, keeps_sources,
-  keeps_verdicts,
-}
+import ./ledger { Ledger, Transfer, Verdict, is_revision, keeps_history, keeps_notes }
 import ./report { Mutant, Report }
 
 // A file that can't be used. The message names it.
@@ -159,17 +156,15 @@ fn rewrite(path: Path, contents: [u8]?, report: Report, known: Ledger, change: C
   claim if succeeds {
     was = (if contents is some(had) { Ledger.decode(had) } else { known }).tied_to(report)
     now = result.changed.ledger
-    keeps_verdicts(was, now)
-      and keeps_sources(was.sources, now.sources)
+    keeps_history(was, now)
       and identical(now.untied, was.untied)
-      and keeps_order(was.sources, now.sources)
       and if change is :carry {
-        carry.is_carry(result.changed.transfers, was, now, report) and keeps_all_notes(was, now)
+        carry.is_carry(result.changed.transfers, was, now, report) and keeps_notes(was, now)
       } else if change is :importing(theirs) {
         importing.is_import(result.changed.transfers, was, theirs, now, report)
       } else {
         gives_only(change, was, now)
-          and keeps_notes(change, was, now)
+          and touches_only_edited_note(change, was, now)
           and writes_note(change, was, now)
           and identical(now.carried, was.carried)
       }
@@ -206,8 +201,8 @@ spec fn gives_only(change: Change, was: Ledger, now: Ledger) -> Bool {
   }
 }
 
-// No note changes, apart from one that was edited.
-spec fn keeps_notes(change: Change, was: Ledger, now: Ledger) -> Bool {
+// No note is added, changed or removed, apart from one that was edited.
+spec fn touches_only_edited_note(change: Change, was: Ledger, now: Ledger) -> Bool {
   every mutant: Mutant {
     (change is :note(noted, _, _) and noted == mutant)
       or now.notes.get(mutant) == was.notes.get(mutant)

@@ -155,7 +155,7 @@ proof fn nothing_is_left(
   report: Report,
 ) {
   require is_carry(made, was, now, report)
-  require keeps_sources(was.sources, now.sources) and keeps_order(was.sources, now.sources)
+  require keeps_history(was, now)
   claim not is_due(next, now, report)
 
   prove every mutant: Mutant {

@@ -1,22 +1,30 @@
 // The rules of a ledger, as the claims state them.
 part of ledger
 
-pub spec fn keeps_verdicts(was: Ledger, now: Ledger) -> Bool {
+// What no change may undo: each verdict, each text that was judged, and the order of those texts.
+pub spec fn keeps_history(was: Ledger, now: Ledger) -> Bool {
+  keeps_verdicts(was, now)
+    and keeps_sources(was.sources, now.sources)
+    and keeps_order(was.sources, now.sources)
+}
+
+spec fn keeps_verdicts(was: Ledger, now: Ledger) -> Bool {
   every mutant, verdict in was.verdicts { now.verdicts.get(mutant) == verdict }
 }
 
 // No text is dropped or changed, and a new one is under its own digest.
-pub spec fn keeps_sources(was: Map<Text, Text>, now: Map<Text, Text>) -> Bool {
+spec fn keeps_sources(was: Map<Text, Text>, now: Map<Text, Text>) -> Bool {
   (every digest, text in was { now.get(digest) == text })
     and (every digest, text in now { was.has(digest) or digest == digest_of(text) })
 }
 
-pub spec fn keeps_all_notes(was: Ledger, now: Ledger) -> Bool {
-  every mutant, note in was.notes { now.notes.get(mutant) == note }
+spec fn keeps_order(was: Map<Text, Text>, now: Map<Text, Text>) -> Bool {
+  every digest, _ in was { now.position(digest) == was.position(digest) }
 }
 
-pub spec fn keeps_order(was: Map<Text, Text>, now: Map<Text, Text>) -> Bool {
-  every digest, _ in was { now.position(digest) == was.position(digest) }
+// Notes may be added, but none is changed or removed.
+pub spec fn keeps_notes(was: Ledger, now: Ledger) -> Bool {
+  every mutant, note in was.notes { now.notes.get(mutant) == note }
 }
 
 // The edit is in the note, and so is whatever the editor didn't see.
