@@ -52,3 +52,13 @@ fn imported_note(mine: Str, theirs: Str) -> Text? {
 
   if paragraphs.has_in_order(theirs, mine) { theirs } else { "{mine}\n\n{theirs}" }
 }
+
+pub data Disagreement { survivor: Mutant, mine: Verdict, theirs: Verdict }
+
+// The survivors whose verdicts in `theirs` weren't imported, since `mine` has others.
+pub fn disagreements(survivors: [Mutant], mine: Ledger, theirs: Ledger) -> List<Disagreement> {
+  survivors.filter_map(survivor => {
+    (kept, other) = (try mine.verdicts.get(survivor), try theirs.verdicts.get(survivor))
+    if kept == other { none } else { Disagreement { survivor, mine: kept, theirs: other } }
+  })
+}

@@ -6,6 +6,7 @@ import user
 import ./ask
 import ./carry
 import ./importing
+import ./messages
 import ./report { Report }
 import ./session
 import ./store
@@ -53,7 +54,7 @@ fn run(options: Options) {
   }
 
   if options.status {
-    session.warn_of_changes(report, ledger)
+    messages.warn_of_changes(report, ledger)
     io.write_stdout(summary.findings(report, ledger))
   }
 
@@ -72,7 +73,7 @@ fn run_carry(report: Report, path: Path, is_preview: Bool) {
     store.save_carry(path, report)
   }
 
-  session.warn_of_changes(report, changed.ledger)
+  messages.warn_of_changes(report, changed.ledger)
   io.write_stdout(summary.carried(changed.transfers, is_preview))
   io.write_stdout(summary.estimates(report.survivors, changed.ledger))
 }
@@ -102,11 +103,8 @@ fn run_import(report: Report, path: Path, other: Path, is_preview: Bool) {
     store.save_import(path, report, theirs)
   }
 
-  session.warn_of_changes(report, changed.ledger)
-  for line in summary.disagreements(report.survivors, changed.ledger, theirs) {
-    io.print_error("survivors: {line}")
-  }
-
+  messages.warn_of_changes(report, changed.ledger)
+  messages.warn_of_disagreements(importing.disagreements(report.survivors, changed.ledger, theirs))
   io.write_stdout(summary.imported(changed.transfers, is_preview))
   io.write_stdout(summary.estimates(report.survivors, changed.ledger))
 }
@@ -120,19 +118,17 @@ fn is_import_repeated() -> Bool {
 }
 
 fn main() -> u8 {
-  options = cli.read<Options>("survivors") catch e { return cli.report(e) }
+  options = cli.read<Options>(messages.program) catch e { return cli.report(e) }
   if is_import_repeated() {
-    return cli.report(cli.invalid("survivors", "--import was given twice"))
+    return cli.report(cli.invalid(messages.program, "--import was given twice"))
   }
 
   run(options) catch e {
     return match e {
-      store.FileProblem(problem) =>
-        io.report(1, "survivors: {system.unquoted_line(problem.message)}")
-      ask.UnknownAnswer(answer) =>
-        io.report(1, "survivors: unknown answer: {system.unquoted_line(answer.text)}")
-      io.Error(reason) => io.report(1, "survivors: {reason}")
-      system.FsError(reason) => io.report(1, "survivors: the terminal failed: {reason}")
+      store.FileProblem(problem) => messages.file_problem(problem)
+      ask.UnknownAnswer(answer) => messages.unknown_answer(answer)
+      io.Error(reason) => messages.stream_failed(reason)
+      system.FsError(reason) => messages.terminal_failed(reason)
     }
   }
 

@@ -1,7 +1,6 @@
 // What a review has called saved. The verdicts file can be replaced or removed at any time, so the
 // review compares the two as it ends.
 import ./ledger { Ledger, Verdict }
-import ./page
 import ./paragraphs { covers }
 import ./report { Mutant }
 
@@ -51,16 +50,5 @@ spec fn is_lost(loss: Loss, receipts: Receipts, ledger: Ledger) -> Bool {
     :verdict(verdict) =>
       receipts.verdicts.has((mutant, verdict)) and ledger.verdicts.get(mutant) != verdict
     :note(note) => receipts.notes.get(mutant) == note and not covers(ledger.note(mutant), note)
-  }
-}
-
-pub fn Loss.message(self) -> Text {
-  title = page.printable(@mutant.title())
-  match @work {
-    :verdict(verdict) =>
-      "{title} was saved as {verdict.name}, but the verdicts file no longer says so"
-    :note(note) =>
-      "{title} was saved with this note, but the verdicts file no longer has all of it:\n"
-        + page.note(note).trim_suffix("\n")
   }
 }

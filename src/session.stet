@@ -3,6 +3,7 @@ import io
 import user
 import ./ask
 import ./ledger { Ledger, Verdict }
+import ./messages
 import ./page
 import ./receipts { Receipts }
 import ./report { Mutant, Report }
@@ -69,7 +70,7 @@ pub fn review(report: Report, path: Path, context: Size) -> Ledger {
   }
 
   var session = Session { report, path, context, ledger: store.resume_ledger(path, report) }
-  warn_of_changes(report, session.ledger)
+  messages.warn_of_changes(report, session.ledger)
   Console.print("{summary.progress(report.survivors, session.ledger)}\n")
   session.go_through_survivors() catch e {
     // Lost work is still named, but the first error is the one to report.
@@ -102,24 +103,12 @@ fn Session.go_through_survivors(edit self) {
 fn Session.finish(self) -> Ledger {
   found = store.load_ledger(@path, @report, if_missing: :take_as_empty) catch e {
     // Nothing can be resumed from a file that can't be read.
-    warn_of_losses(@receipts, Ledger())
+    messages.warn_of_losses(@receipts.missing_from(Ledger()))
     fail e
   }
 
-  warn_of_losses(@receipts, found)
+  messages.warn_of_losses(@receipts.missing_from(found))
   found
-}
-
-fn warn_of_losses(receipts: Receipts, ledger: Ledger) {
-  for loss in receipts.missing_from(ledger) { io.print_error("survivors: {loss.message()}") }
-}
-
-pub fn warn_of_changes(report: Report, ledger: Ledger) {
-  for file in summary.changed_files(report, ledger) {
-    io.print_error(
-      "survivors: {page.printable(file)} has changed, so its earlier verdicts don't apply"
-    )
-  }
 }
 
 // Returns none if the reviewer quits.
@@ -150,7 +139,7 @@ fn Session.show(self, mutant: Mutant) {
 
   user.any_pager(add => add(text)) catch e {
     // Nobody should be asked about a change that they couldn't see.
-    Log.line("survivors: {e}")
+    messages.pager_failed(e)
     io.write_stdout(text)
   }
 }
@@ -169,9 +158,7 @@ fn Session.edit_note(edit self, mutant: Mutant) {
   if edited == opened { return Console.print("The note is unchanged.") }
 
   // `any_editor` turns bytes that aren't UTF-8 into U+FFFD, and gives no other sign of them.
-  if edited.count("\u{fffd}") > opened.count("\u{fffd}") {
-    io.print_error("survivors: characters were lost, since notes must be saved as UTF-8")
-  }
+  if edited.count("\u{fffd}") > opened.count("\u{fffd}") { messages.warn_of_lost_characters() }
 
   @ledger = store.save_note(@path, @report, @ledger, mutant, opened, edited) catch e {
     // The editor's file is gone, so this is the only copy.
@@ -190,16 +177,15 @@ fn from_editor(note: Str) -> Text? {
     io.temp_folder(),
     ".md",
   ) catch e {
-    Log.line("survivors: couldn't edit the note: {e}")
+    messages.draft_failed(e)
     return none
   }
 
   match outcome {
     :saved(text) => return text.trim_end()
-    :no_editor => Log.line("survivors: set VISUAL or EDITOR to write a note")
-    :failed(_) => Log.line("survivors: the editor failed, so the note is unchanged")
-    :draft_left(draft, _) =>
-      Log.line("survivors: the editor failed, and left your draft in {draft.display()}")
+    :no_editor => messages.no_editor()
+    :failed(_) => messages.editor_failed()
+    :draft_left(draft, _) => messages.editor_left(draft)
   }
 
   none

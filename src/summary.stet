@@ -118,16 +118,6 @@ fn copied(transfer: Transfer) -> Text {
   if transfer.origin is :carried_from(lapsed) { "{line}, from {lapsed.place()}" } else { line }
 }
 
-// A line for each survivor whose verdict in `theirs` wasn't imported, since `mine` has another.
-pub fn disagreements(survivors: [Mutant], mine: Ledger, theirs: Ledger) -> List<Text> {
-  survivors.filter_map(survivor => {
-    (kept, other) = (try mine.verdicts.get(survivor), try theirs.verdicts.get(survivor))
-    if kept == other { return none }
-
-    "{page.printable(survivor.title())} stays {kept.name}, though the other file says {other.name}"
-  })
-}
-
 // A row for each operator, in order of name, and then the progress.
 pub fn estimates(survivors: [Mutant], ledger: Ledger) -> Text {
   if survivors.is_empty() { return "The report has no survivors.\n" }
