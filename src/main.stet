@@ -5,7 +5,8 @@ import system
 import user
 import ./ask
 import ./carry
-import ./importing
+import ./importing { Disagreement }
+import ./ledger { Ledger }
 import ./messages
 import ./report { Report }
 import ./session
@@ -38,27 +39,26 @@ fn run(options: Options) {
   claim if not options.carry { carry.apply never called }
   claim if options.import_from is none { importing.apply never called }
 
-  report = store.load_report(options.report.path())
+  (report, path) = (store.load_report(options.report.path()), options.verdicts.path())
   if options.carry {
-    return run_carry(report, options.verdicts.path(), is_preview: options.status)
-  }
-
-  if options.import_from is some(other) {
-    return run_import(report, options.verdicts.path(), other.path(), is_preview: options.status)
-  }
-
-  ledger = if options.status {
-    store.load_ledger(options.verdicts.path(), report, if_missing: :take_as_empty)
+    run_carry(report, path, is_preview: options.status)
+  } else if options.import_from is some(other) {
+    run_import(report, path, other.path(), is_preview: options.status)
+  } else if options.status {
+    run_status(report, path)
   } else {
-    session.review(report, options.verdicts.path(), options.context)
+    run_review(report, path, options.context)
   }
+}
 
-  if options.status {
-    messages.warn_of_changes(report, ledger)
-    io.write_stdout(summary.findings(report, ledger))
-  }
-
+fn run_review(report: Report, path: Path, context: Size) {
+  ledger = session.review(report, path, context)
   io.write_stdout(summary.estimates(report.survivors, ledger))
+}
+
+fn run_status(report: Report, path: Path) {
+  ledger = store.load_ledger(path, report, if_missing: :take_as_empty)
+  print_results(summary.findings(report, ledger), report, ledger)
 }
 
 fn run_carry(report: Report, path: Path, is_preview: Bool) {
@@ -73,9 +73,7 @@ fn run_carry(report: Report, path: Path, is_preview: Bool) {
     store.save_carry(path, report)
   }
 
-  messages.warn_of_changes(report, changed.ledger)
-  io.write_stdout(summary.carried(changed.transfers, is_preview))
-  io.write_stdout(summary.estimates(report.survivors, changed.ledger))
+  print_results(summary.carried(changed.transfers, is_preview), report, changed.ledger)
 }
 
 fn run_import(report: Report, path: Path, other: Path, is_preview: Bool) {
@@ -103,10 +101,17 @@ fn run_import(report: Report, path: Path, other: Path, is_preview: Bool) {
     store.save_import(path, report, theirs)
   }
 
-  messages.warn_of_changes(report, changed.ledger)
-  messages.warn_of_disagreements(importing.disagreements(report.survivors, changed.ledger, theirs))
-  io.write_stdout(summary.imported(changed.transfers, is_preview))
-  io.write_stdout(summary.estimates(report.survivors, changed.ledger))
+  listing = summary.imported(changed.transfers, is_preview)
+  disagreements = importing.disagreements(report.survivors, changed.ledger, theirs)
+  print_results(listing, report, changed.ledger, disagreements)
+}
+
+// How each command that asks nothing ends: its warnings, its own listing and then the estimates.
+fn print_results(listing: Str, report: Report, ledger: Ledger, disagreements: [Disagreement] = []) {
+  messages.warn_of_changes(report, ledger)
+  messages.warn_of_disagreements(disagreements)
+  io.write_stdout(listing)
+  io.write_stdout(summary.estimates(report.survivors, ledger))
 }
 
 // `cli.read` keeps the last of a repeated option. Its `reject_repeats` would refuse a second
