@@ -131,7 +131,8 @@ test "nothing is carried from a source or a location that was spoiled by hand" {
   expect moves(spoiled, [surviving("a.js", text_of("yaxy"))]) == ""
 }
 
-// The rest is a slow model of the ticket's rules, which shares no matching with the code.
+// The rest is a slow model of the rules under "Carrying" in README.md and NOTES.md. It shares no
+// matching with the code.
 data Version { file: Text, lines: List<Text> }
 
 // A mutant, by the indexes of its first and last lines.

@@ -48,9 +48,9 @@ fn imported_note(mine: Str, theirs: Str) -> Text? {
   proof paragraphs.empty_has_none()
   if theirs.is_empty() { return none }
   if mine.is_empty() { return theirs }
-  if paragraphs.has_all(mine, theirs) { return none }
+  if paragraphs.does_cover(mine, theirs) { return none }
 
-  if paragraphs.has_in_order(theirs, mine) { theirs } else { "{mine}\n\n{theirs}" }
+  if paragraphs.does_quote(theirs, mine) { theirs } else { "{mine}\n\n{theirs}" }
 }
 
 pub data Disagreement { survivor: Mutant, mine: Verdict, theirs: Verdict }

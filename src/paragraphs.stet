@@ -1,16 +1,21 @@
 // Compares notes by their paragraphs, which are what lies between empty lines. CR LF counts as LF.
+// Claims use the spec functions `of`, `covers` and `quotes`. The program works out the same answers
+// by `split`, `does_cover` and `does_quote`, which share no code with them.
 
-// Each paragraph is given as its lines, without their ends.
-pub spec fn of(note: [u8]) -> List<List<List<u8>>> {
+// A line doesn't include its end.
+pub type Line = List<u8>
+pub type Paragraph = List<Line>
+
+pub spec fn of(note: [u8]) -> List<Paragraph> {
   opaque
   between_empty(lines_of(note)).filter(paragraph => paragraph.size > 0)
 }
 
-spec fn lines_of(note: [u8]) -> List<List<u8>> {
+spec fn lines_of(note: [u8]) -> List<Line> {
   note.parts('\n').map(line => line.strip_suffix("\r") else line)
 }
 
-spec fn between_empty(lines: [List<u8>]) -> List<List<List<u8>>> {
+spec fn between_empty(lines: [Line]) -> List<Paragraph> {
   lines.split_where(line => line.size == 0)
 }
 
@@ -24,14 +29,14 @@ pub spec fn quotes(note: [u8], other: [u8]) -> Bool {
   any at in 0..=of(note).size { of(other).is_prefix_of(of(note)[at..]) }
 }
 
-pub fn has_all(note: Str, other: Str) -> Bool {
+pub fn does_cover(note: Str, other: Str) -> Bool {
   claim result == covers(note, other)
 
   present = Set.of(split(note))
   split(other).all(paragraph => present.has(paragraph))
 }
 
-pub fn has_in_order(note: Str, other: Str) -> Bool {
+pub fn does_quote(note: Str, other: Str) -> Bool {
   claim result == quotes(note, other)
 
   (whole, run) = (split(note), split(other))
@@ -44,9 +49,11 @@ pub fn has_in_order(note: Str, other: Str) -> Bool {
 
 // A paragraph has to read the same wherever it stands in a note. So the last line loses its CR like
 // any other, and this doesn't use `Str.lines`, which drops a byte-order mark from the first alone.
-fn split(note: [u8]) -> List<List<List<u8>>> {
+fn split(note: [u8]) -> List<Paragraph> {
   claim result == of(note)
 
+  // `split` and `split_where` only lend their pieces, and `lines` is gone once this returns. So
+  // each piece is copied, first into a Line and then into a Paragraph.
   lines = note.split('\n').map(line => copy (line.strip_suffix("\r") else line))
   prove lines == lines_of(note)
   parts = lines.split_where(line => line.size == 0)
@@ -70,7 +77,7 @@ pub proof fn joining_keeps_both(above: [u8], below: [u8]) {
   prove of(below).is_prefix_of(of(joined)[of(above).size..])
 }
 
-proof fn splits_at_empty(above: [List<u8>], below: [List<u8>]) {
+proof fn splits_at_empty(above: [Line], below: [Line]) {
   claim between_empty(above + [[]] + below) == between_empty(above) + between_empty(below)
 
   if above.find_where(line => line.size == 0) is some(end) {

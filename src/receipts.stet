@@ -36,7 +36,7 @@ pub fn Receipts.missing_from(self, ledger: Ledger) -> List<Loss> {
           and (loss.work is :verdict(_) or not _rest.has(loss.mutant)))
     }
 
-    if not paragraphs.has_all(ledger.note(mutant), note) {
+    if not paragraphs.does_cover(ledger.note(mutant), note) {
       losses.push(Loss { mutant, work: :note(note) })
     }
   }

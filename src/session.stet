@@ -81,6 +81,9 @@ pub fn review(report: Report, path: Path, context: Size) -> Ledger {
   session.finish()
 }
 
+// Each verdict that the reviewer was told is saved has a receipt. The line's first word is a sound
+// test of that, since `summary.outcome` claims that it's "Saved" just when the file has that
+// verdict. Rewording the line would break that claim, so this can't quietly come to say nothing.
 spec fn has_each_saved_verdict(receipts: Receipts) -> Bool {
   every summary.outcome(mutant, verdict, _, _) returned line {
     not line.starts_with("Saved") or receipts.verdicts.has((mutant, verdict))
