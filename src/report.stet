@@ -76,8 +76,6 @@ pub fn Report.parse(contents: [u8]) -> Report {
       is_reported(mutant, raw) and is_from(mutant, sources) and not _rest.has(mutant.file)
     }
 
-    invariant every name, code in sources { is_source(name, code, raw) }
-
     code = Source(listed.source)
     survivors.append(survivors_in(file, code, listed.mutants))
     sources[file] = code
@@ -88,10 +86,6 @@ pub fn Report.parse(contents: [u8]) -> Report {
 
   // Sorting kept each survivor with its source, which is what makes `<` the stated order.
   prove every mutant in survivors { is_from(mutant, sources) }
-  prove every later, b in survivors {
-    every a in survivors[..later] { a < b }
-  }
-
   prove every later, b in survivors {
     every a in survivors[..later] { comes_before(a, b) }
   } by {

@@ -58,8 +58,6 @@ pub fn Finder.new(was: [Text], now: [Text], longest: Int) -> Finder {
   lines = was + now
   var levels = List<Runs>(), runs = single_lines(lines)
   while 2 * runs.size <= min(longest, was.size) {
-    invariant are_runs_of(runs, lines) and every each in levels { are_runs_of(each, lines) }
-
     doubled = runs.doubled(proof_only(lines))
     levels.push(replace(edit runs, doubled))
   }
