@@ -1,6 +1,5 @@
 #!/usr/bin/env python3
 """Reviews a large report with the built program, and compares each choice with an exact model."""
-import json
 import os
 import random
 import re
@@ -8,14 +7,11 @@ import subprocess
 from collections import Counter
 from fractions import Fraction
 
+from support import plus_sign, write_json
+
 FILES, LINES, ANSWERS = 200, 500, 12
 ORIGINAL = {"before": "a ", "inside": "+", "after": " b"}
 rng = random.Random(1)
-
-
-def location(line):
-    return {"start": {"line": line, "column": 3}, "end": {"line": line, "column": 4}}
-
 
 # Nine in ten of the 100,000 survivors have a verdict already.
 files, verdicts, left, counts = {}, [], [], Counter()
@@ -23,7 +19,7 @@ for name in (f"src/{number}.js" for number in range(FILES)):
     mutants = []
     for line in range(1, LINES + 1):
         operator = f"Op{rng.randrange(15)}"
-        change = {"location": location(line), "replacement": "-"}
+        change = {"location": plus_sign(line), "replacement": "-"}
         mutants.append({"id": f"{name}{line}", "mutatorName": operator, "status": "Survived", **change})
         if rng.random() < 0.9:
             verdict = rng.choice(["equivalent", "killable", "skip"])
@@ -34,10 +30,8 @@ for name in (f"src/{number}.js" for number in range(FILES)):
     rng.shuffle(mutants)
     files[name] = {"source": "a + b\n" * LINES, "mutants": mutants}
 
-with open("report.json", "w") as out:
-    json.dump({"files": files}, out)
-with open("verdicts.json", "w") as out:
-    json.dump({"verdicts": verdicts, "notes": []}, out)
+write_json("report.json", {"files": files})
+write_json("verdicts.json", {"verdicts": verdicts, "notes": []})
 
 
 def expected_change(operator):
