@@ -1,4 +1,4 @@
-"""What the scripts on large inputs share. It has no #! line, so it isn't run as one of them."""
+"""What the Python scripts share. It has no #! line, so it isn't run as one of them."""
 import hashlib
 import json
 import os

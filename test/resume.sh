@@ -1,5 +1,5 @@
 #!/bin/sh
-# Runs the built program, $PROGRAM, on the example report. It runs in an empty folder.
+# Quits a review of the example report, and then resumes it and goes on to the end.
 set -eu
 report=$(dirname "$0")/../example/report.json
 
