@@ -53,12 +53,15 @@ fn imported_note(mine: Str, theirs: Str) -> Text? {
   if paragraphs.does_quote(theirs, mine) { theirs } else { "{mine}\n\n{theirs}" }
 }
 
-pub data Disagreement { survivor: Mutant, mine: Verdict, theirs: Verdict }
+// It has just the survivor's title, since nearly every survivor may have one of these.
+pub data Disagreement { title: Text, mine: Verdict, theirs: Verdict }
 
 // The survivors whose verdicts in `theirs` weren't imported, since `mine` has others.
 pub fn disagreements(survivors: [Mutant], mine: Ledger, theirs: Ledger) -> List<Disagreement> {
   survivors.filter_map(survivor => {
     (kept, other) = (try mine.verdicts.get(survivor), try theirs.verdicts.get(survivor))
-    if kept == other { none } else { Disagreement { survivor, mine: kept, theirs: other } }
+    if kept == other { return none }
+
+    Disagreement { title: survivor.title(), mine: kept, theirs: other }
   })
 }

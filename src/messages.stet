@@ -41,9 +41,8 @@ pub fn warn_of_changes(report: Report, ledger: Ledger) {
 }
 
 pub fn warn_of_disagreements(disagreements: [Disagreement]) {
-  for Disagreement { survivor, mine, theirs } in disagreements {
-    title = page.printable(survivor.title())
-    print("{title} stays {mine.name}, though the other file says {theirs.name}")
+  for Disagreement { title, mine, theirs } in disagreements {
+    print("{page.printable(title)} stays {mine.name}, though the other file says {theirs.name}")
   }
 }
 
